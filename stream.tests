@@ -1,0 +1,24 @@
+fn stream_of(numbers: [FrameNumber]) -> Stream {
+  var stream = Stream {}
+  for number in numbers {
+    stream.note_frame(number)
+    stream.end_frame()
+  }
+
+  stream
+}
+
+test "it takes two frames in a row to set the position" {
+  expect stream_of([9]).position() is none
+  expect stream_of([9, 10]).position() == 11
+  expect stream_of([65_535, 0]).position() == 1
+}
+
+test "one stray number doesn't move the position" {
+  expect stream_of([9, 10, 5000]).position() == 12
+}
+
+test "a card that repeats one frame has stopped" {
+  expect not stream_of([9] + List.filled(16, u16(10))).has_stopped()
+  expect stream_of([9] + List.filled(17, u16(10))).has_stopped()
+}

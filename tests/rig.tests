@@ -1,0 +1,84 @@
+// A driver on simulated hardware, with a listener who judges only by the audio that comes out.
+
+import arrays
+import trunks { Driver, Played, Settings }
+import ../hardware { Cards, Samples, Selector }
+import ../simulator { Delay, Simulator }
+
+// The far end's nth frame, which is unlike any other frame and unlike silence.
+fn voice(n: Int) -> Samples {
+  var samples: Samples = arrays.filled_by(channel => u8.wrap(n * 7 + channel))
+  samples.store_le32(0, u32(n))
+  samples
+}
+
+pub data Listener {
+  last: Int? = none,  // Which of the far end's frames was heard last.
+  heard: Int = 0,
+  skipped: Int = 0,
+  repeated: Int = 0,
+  silent: Int = 0,  // This leaves out the silence before the first frame.
+  garbled: Int = 0,
+}
+
+fn Listener.hear(edit self, samples: Samples) {
+  n = Int(samples.load_le32(0))
+  if samples == hardware.silence {
+    if @last is not none { @silent += 1 }
+  } else if samples != voice(n) {
+    @garbled += 1
+  } else {
+    if @last is some(last) {
+      if n > last { @skipped += n - last - 1 } else { @repeated += last - n + 1 }
+    }
+
+    @last = n
+    @heard += 1
+  }
+}
+
+pub fn Listener.is_flawless(self) -> Bool {
+  @heard > 0 and @skipped == 0 and @repeated == 0 and @silent == 0 and @garbled == 0
+}
+
+pub data Rig { simulator: Simulator, driver: Driver, sent: Int, listener: Listener = Listener {} }
+
+// Starts a driver on lines that have been up for a while.
+pub fn Rig.start(take simulator: Simulator, settings: Settings = Settings {}) -> Rig {
+  sent = max(simulator.route(:a).delay, simulator.route(:b).delay) + 20
+  for n in 0..sent { simulator.send(voice(n)) }
+  driver = with Cards, Selector = edit simulator { Driver.start(settings) }
+  Rig { simulator, driver, sent }
+}
+
+// Starts a driver, and runs it until it's playing.
+pub fn Rig.new(delay_a: Delay, delay_b: Delay, settings: Settings = Settings {}) -> Rig {
+  var rig = Rig.start(Simulator(delay_a, delay_b), settings)
+  rig.run(400)
+  rig
+}
+
+pub fn Rig.send(edit self) {
+  @simulator.send(voice(@sent))
+  @sent += 1
+}
+
+pub fn Rig.service(edit self) -> Played {
+  played = with Cards, Selector = edit @simulator { @driver.service() }
+  @listener.hear(@simulator.heard)
+  expect (played is :frame(_)) == (@simulator.heard != hardware.silence)
+  expect @driver.active == @simulator.selected
+  played
+}
+
+pub fn Rig.step(edit self) -> Played {
+  @send()
+  @service()
+}
+
+pub fn Rig.run(edit self, frames: Int) {
+  for _ in 0..frames { _ = @step() }
+}
+
+// How many frames it takes for audio to get from the far end to the operators.
+pub fn Rig.latency(self) -> Int? { @sent - 1 - (try @listener.last) }
