@@ -5,11 +5,19 @@
 
 pub module
 
+import arrays
 import ./delay_memory { DelayMemory }
+import ./error_meter { ErrorMeter }
 import ./hardware { Cards, FrameNumber, Link, Selector }
+import ./journal { Alarm, Entry, Event, Journal }
+import ./monitor { Monitor }
 import ./stream { Stream }
 
 must only panic explicitly
+
+pub type Positive = error_meter.Positive
+pub type ErrorLimits = error_meter.ErrorLimits
+pub type Health = monitor.Health
 
 // The other link may be this much faster or this much slower, and both have to fit in the memory.
 pub type SkewLimit = Int where 0 <= it < delay_memory.depth / 2
@@ -19,6 +27,10 @@ pub data Settings {
   // The largest difference in delay that's sure to be absorbed. The audio is held back by this many
   // frames and one more, so that a slower link's copy arrives in time.
   max_skew: SkewLimit = 64,
+
+  // How long a link has to be free of alarms before it's trusted again.
+  restore_wait: Size = 5 * 60 * hardware.frames_per_second,
+  error_limits: ErrorLimits = ErrorLimits {},
 }
 
 // What the operators heard in one frame.
@@ -35,6 +47,9 @@ pub type Driver {
   phase: Phase = :searching,
   memory: DelayMemory = DelayMemory(0),
   streams: [Stream; 2] = [Stream(), Stream()],
+  meters: [ErrorMeter; 2],
+  monitors: [Monitor; 2] = [Monitor(), Monitor()],
+  pub readonly now: Size = 0,  // In frames since the driver started.
 }
 
 // Takes over the hardware, and leaves the calls on whichever link the selector has.
@@ -45,15 +60,18 @@ pub fn Driver.start(settings: Settings = Settings {}) -> Driver
     for _ in 0..hardware.queue_size { _ = Cards.receive(link) }
   }
 
-  Driver { settings, active: Selector.position() }
+  meters = [ErrorMeter(Cards.status(:a)), ErrorMeter(Cards.status(:b))]
+  Driver { settings, active: Selector.position(), meters }
 }
 
 // Does one frame's work. Call it once for each tick of the line's clock, which is every 125 µs.
-pub fn Driver.service(edit self) -> Played uses hardware.Cards, hardware.Selector {
+pub fn Driver.service(edit self) -> Played uses hardware.Cards, hardware.Selector, journal.Journal {
   for link in Link.all { @collect_frames(link) }
   if @phase is :searching { @search() }
+  for link in Link.all { @supervise(link) }
   played = @play()
   for edit stream in @streams { stream.end_frame() }
+  @now += 1
   played
 }
 
@@ -63,6 +81,12 @@ pub fn Driver.skew(self) -> Int? { Int(i16.wrap((try @position(:a)) -% (try @pos
 // Whether both links are delivering, and each has every frame from the next one to be played up to
 // its newest. Either could then take the calls over.
 pub fn Driver.is_aligned(self) -> Bool { @is_unbroken(:a) and @is_unbroken(:b) }
+
+pub fn Driver.health(self, link: Link) -> Health { @monitors[Int(link)].health() }
+
+pub fn Driver.has_alarm(self, link: Link, alarm: Alarm) -> Bool { @monitors[Int(link)].has(alarm) }
+
+fn Driver.record(self, event: Event) { Journal.record(Entry { at: @now, event }) }
 
 fn Driver.position(self, link: Link) -> FrameNumber? { @streams[Int(link)].position() }
 
@@ -79,6 +103,38 @@ fn Driver.collect_frames(edit self, link: Link) {
     @streams[Int(link)].note_frame(frame.number)
     @memory.put(link, frame)
   }
+}
+
+// Whether a link is delivering frames too early or too late for the delay memory.
+fn Driver.is_out_of_range(self, link: Link) -> Bool {
+  @position(link) is some(position) and not @memory.has_room_for(position)
+}
+
+// Reads a card's registers, and raises or clears its link's alarms.
+fn Driver.supervise(edit self, link: Link) {
+  status = Cards.status(link)
+  @meters[Int(link)].update(status, @settings.error_limits)
+  faults = arrays.map(Alarm.all, alarm => match alarm {
+    :no_signal => not status.has_signal
+    :no_frames => @streams[Int(link)].has_stopped()
+    :out_of_range => @is_out_of_range(link)
+    :severe_errors => @meters[Int(link)].is_severe
+    :errors => @meters[Int(link)].is_degraded
+  })
+
+  before = @monitors[Int(link)]
+  @monitors[Int(link)].update(faults, @settings.restore_wait)
+  @record_changes(link, before)
+}
+
+fn Driver.record_changes(self, link: Link, before: Monitor) {
+  for alarm in Alarm.all {
+    is_raised = @has_alarm(link, alarm)
+    if is_raised == before.has(alarm) { continue }
+    @record(if is_raised { :alarm_raised(link, alarm) } else { :alarm_cleared(link, alarm) })
+  }
+
+  if @health(link) is :healthy and before.health() is not :healthy { @record(:trusted(link)) }
 }
 
 fn Driver.search(edit self) {

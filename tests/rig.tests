@@ -3,6 +3,7 @@
 import arrays
 import trunks { Driver, Played, Settings }
 import ../hardware { Cards, Samples, Selector }
+import ../journal { Event, Journal, Logbook }
 import ../simulator { Delay, Simulator }
 
 // The far end's nth frame, which is unlike any other frame and unlike silence.
@@ -41,7 +42,13 @@ pub fn Listener.is_flawless(self) -> Bool {
   @heard > 0 and @skipped == 0 and @repeated == 0 and @silent == 0 and @garbled == 0
 }
 
-pub data Rig { simulator: Simulator, driver: Driver, sent: Int, listener: Listener = Listener {} }
+pub data Rig {
+  simulator: Simulator,
+  driver: Driver,
+  sent: Int,
+  listener: Listener = Listener {},
+  logbook: Logbook = Logbook {},
+}
 
 // Starts a driver on lines that have been up for a while.
 pub fn Rig.start(take simulator: Simulator, settings: Settings = Settings {}) -> Rig {
@@ -64,7 +71,7 @@ pub fn Rig.send(edit self) {
 }
 
 pub fn Rig.service(edit self) -> Played {
-  played = with Cards, Selector = edit @simulator { @driver.service() }
+  played = with Cards, Selector = edit @simulator, Journal = edit @logbook { @driver.service() }
   @listener.hear(@simulator.heard)
   expect (played is :frame(_)) == (@simulator.heard != hardware.silence)
   expect @driver.active == @simulator.selected
@@ -82,3 +89,8 @@ pub fn Rig.run(edit self, frames: Int) {
 
 // How many frames it takes for audio to get from the far end to the operators.
 pub fn Rig.latency(self) -> Int? { @sent - 1 - (try @listener.last) }
+
+// Returns what has been recorded since this was last called.
+pub fn Rig.events(edit self) -> List<Event> {
+  replace(edit @logbook.entries, []).map(entry => entry.event)
+}
