@@ -2,14 +2,24 @@
 
 pub module
 
-import ./hardware { Link }
+import ./hardware { FrameNumber, Link }
 import ./monitor
 
 must only panic explicitly
 
 pub type Alarm = monitor.Alarm
 
+// Why the calls left a link.
+pub type Cause =
+  | alarm(Alarm)
+  | missing_frame    // It had no alarm, but lacked a frame that the other link had.
+  | not_yet_trusted  // It was still waiting after a repair, and the other link was healthy.
+
+pub data Switch { to: Link, first_frame: FrameNumber, cause: Cause }
+
 pub type Event =
+  | switched(Switch)
+  | selector_stuck  // It refused a switch. This isn't recorded again until it has made one.
   | alarm_raised(Link, Alarm)
   | alarm_cleared(Link, Alarm)
   | trusted(Link)  // A repaired link's wait is over.
@@ -41,8 +51,21 @@ pub Entry is Shown {
 
 fn describe(event: Event) -> Text {
   match event {
+    :switched(switch) => {
+      links = "from {switch.to.other().label} to {switch.to.label}"
+      "switched {links} at frame {switch.first_frame}: {describe_cause(switch.cause)}"
+    }
+    :selector_stuck => "the selector is stuck"
     :alarm_raised(link, alarm) => "alarm on {link.label}: {alarm.label}"
     :alarm_cleared(link, alarm) => "alarm on {link.label} cleared: {alarm.label}"
     :trusted(link) => "{link.label} is trusted again"
+  }
+}
+
+fn describe_cause(cause: Cause) -> Str {
+  match cause {
+    :alarm(alarm) => alarm.label
+    :missing_frame => "a frame was missing"
+    :not_yet_trusted => "not yet trusted"
   }
 }

@@ -1,6 +1,17 @@
 fn line(event: Event) -> Text { "{Entry { at: 8001, event }}" }
 
+fn switch_line(cause: Cause) -> Text {
+  describe(:switched(Switch { to: :b, first_frame: 9, cause }))
+}
+
+test switch_line {
+  :alarm(:no_frames) => "switched from A to B at frame 9: no frames"
+  :missing_frame     => "switched from A to B at frame 9: a frame was missing"
+  :not_yet_trusted   => "switched from A to B at frame 9: not yet trusted"
+}
+
 test line {
+  :selector_stuck               => "1.000125 s: the selector is stuck"
   :alarm_raised(:a, :no_signal) => "1.000125 s: alarm on A: no signal"
   :alarm_cleared(:b, :errors)   => "1.000125 s: alarm on B cleared: errors"
   :trusted(:b)                  => "1.000125 s: B is trusted again"

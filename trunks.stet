@@ -5,11 +5,13 @@
 
 pub module
 
+part switching
+
 import arrays
 import ./delay_memory { DelayMemory }
 import ./error_meter { ErrorMeter }
 import ./hardware { Cards, FrameNumber, Link, Selector }
-import ./journal { Alarm, Entry, Event, Journal }
+import ./journal { Alarm, Cause, Entry, Event, Journal, Switch }
 import ./monitor { Monitor }
 import ./stream { Stream }
 
@@ -44,6 +46,7 @@ type Phase = searching | filling(Size) | playing
 pub type Driver {
   settings: Settings,
   pub readonly active: Link,  // The link that carries the calls. The other is the standby.
+  pub readonly is_selector_stuck: Bool = false,  // Whether it refused the last switch.
   phase: Phase = :searching,
   memory: DelayMemory = DelayMemory(0),
   streams: [Stream; 2] = [Stream(), Stream()],
@@ -69,6 +72,7 @@ pub fn Driver.service(edit self) -> Played uses hardware.Cards, hardware.Selecto
   for link in Link.all { @collect_frames(link) }
   if @phase is :searching { @search() }
   for link in Link.all { @supervise(link) }
+  if @reason_to_switch() is some(cause) { @switch_links(cause) }
   played = @play()
   for edit stream in @streams { stream.end_frame() }
   @now += 1
@@ -82,6 +86,8 @@ pub fn Driver.skew(self) -> Int? { Int(i16.wrap((try @position(:a)) -% (try @pos
 // its newest. Either could then take the calls over.
 pub fn Driver.is_aligned(self) -> Bool { @is_unbroken(:a) and @is_unbroken(:b) }
 
+pub fn Driver.standby(self) -> Link { @active.other() }
+
 pub fn Driver.health(self, link: Link) -> Health { @monitors[Int(link)].health() }
 
 pub fn Driver.has_alarm(self, link: Link, alarm: Alarm) -> Bool { @monitors[Int(link)].has(alarm) }
@@ -90,9 +96,16 @@ fn Driver.record(self, event: Event) { Journal.record(Entry { at: @now, event })
 
 fn Driver.position(self, link: Link) -> FrameNumber? { @streams[Int(link)].position() }
 
+// Whether a link is delivering frames that fit in the delay memory.
+fn Driver.is_in_step(self, link: Link) -> Bool {
+  not @has_alarm(link, :no_signal)
+    and @position(link) is some(position)
+    and @memory.has_room_for(position)
+}
+
 fn Driver.is_unbroken(self, link: Link) -> Bool {
   @phase is :playing
-    and @position(link) is not none
+    and @is_in_step(link)
     and @streams[Int(link)].newest is some(newest)
     and @memory.has_all_until(link, newest)
 }

@@ -1,11 +1,5 @@
-import trunks { ErrorLimits, Settings }
 import ../simulator { Simulator }
-import ./rig { Rig }
-
-const quick = Settings {
-  restore_wait: 1000,
-  error_limits: ErrorLimits { window: 500, degraded: 4, severe: 50 },
-}
+import ./rig { Rig, quick }
 
 test "sound links raise no alarm" {
   var rig = Rig(10, each(0, 10, 74))

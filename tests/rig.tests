@@ -1,10 +1,16 @@
 // A driver on simulated hardware, with a listener who judges only by the audio that comes out.
 
 import arrays
-import trunks { Driver, Played, Settings }
-import ../hardware { Cards, Samples, Selector }
-import ../journal { Event, Journal, Logbook }
+import trunks { Driver, ErrorLimits, Played, Settings }
+import ../hardware { Cards, Link, Samples, Selector }
+import ../journal { Cause, Event, Journal, Logbook }
 import ../simulator { Delay, Simulator }
+
+// Short times, so that a test can sit through them.
+pub const quick = Settings {
+  restore_wait: 1000,
+  error_limits: ErrorLimits { window: 500, degraded: 4, severe: 50 },
+}
 
 // The far end's nth frame, which is unlike any other frame and unlike silence.
 fn voice(n: Int) -> Samples {
@@ -93,4 +99,18 @@ pub fn Rig.latency(self) -> Int? { @sent - 1 - (try @listener.last) }
 // Returns what has been recorded since this was last called.
 pub fn Rig.events(edit self) -> List<Event> {
   replace(edit @logbook.entries, []).map(entry => entry.event)
+}
+
+// Like `events`, but returns only where each switch went, and why.
+pub fn Rig.switches(edit self) -> List<(Link, Cause)> {
+  @events()
+    .filter_map(event => if event is :switched(switch) { (switch.to, switch.cause) } else { none })
+}
+
+// Takes a link's signal away for one frame, and runs until its alarms have cleared.
+pub fn Rig.blink(edit self, link: Link) {
+  @simulator.route(link).cable = :cut
+  @run(1)
+  @simulator.route(link).cable = :sound
+  @run(300)
 }
