@@ -14,6 +14,7 @@ pub type Cause =
   | alarm(Alarm)
   | missing_frame    // It had no alarm, but lacked a frame that the other link had.
   | not_yet_trusted  // It was still waiting after a repair, and the other link was healthy.
+  | operator
 
 pub data Switch { to: Link, first_frame: FrameNumber, cause: Cause }
 
@@ -67,5 +68,6 @@ fn describe_cause(cause: Cause) -> Str {
     :alarm(alarm) => alarm.label
     :missing_frame => "a frame was missing"
     :not_yet_trusted => "not yet trusted"
+    :operator => "an operator asked"
   }
 }

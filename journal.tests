@@ -8,6 +8,7 @@ test switch_line {
   :alarm(:no_frames) => "switched from A to B at frame 9: no frames"
   :missing_frame     => "switched from A to B at frame 9: a frame was missing"
   :not_yet_trusted   => "switched from A to B at frame 9: not yet trusted"
+  :operator          => "switched from A to B at frame 9: an operator asked"
 }
 
 test line {

@@ -2,6 +2,26 @@
 
 part of trunks
 
+// Moves the calls to a link at an operator's request, from the next frame on. It does nothing if
+// they're there already. Call it between calls of `service`.
+pub fn Driver.request_switch(edit self, to: Link) fails Refusal
+    uses hardware.Cards, hardware.Selector, journal.Journal {
+  if to == @active { return }
+
+  // The signal may have gone since the alarms were last worked out.
+  if not Cards.status(to).has_signal { fail :link_failed }
+  match @health(to) {
+    :failed => fail :link_failed
+    :degraded => fail :link_degraded
+    :waiting => fail :not_yet_trusted
+    :healthy => {}
+  }
+
+  if not @memory.has_due_frame(to) or not @is_unbroken(to) { fail :not_aligned }
+  @switch_links(:operator)
+  if @is_selector_stuck { fail :selector_stuck }
+}
+
 fn Driver.reason_to_switch(self) -> Cause? {
   standby = @standby()
   if @phase is not :playing or not @memory.has_due_frame(standby) { return none }

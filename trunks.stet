@@ -41,6 +41,19 @@ pub type Played =
   | lost(FrameNumber)  // Silence, in place of this frame.
   | nothing            // Silence, while the driver finds the frames and fills its memory.
 
+// Why an operator's request was turned down.
+pub table Refusal | label: Str {
+  link_failed     | "the link has failed"
+  link_degraded   | "the link has too many errors"
+  not_yet_trusted | "the link is still waiting after a repair"
+  not_aligned     | "the link lacks frames that are about to be played"
+  selector_stuck  | "the selector is stuck"
+}
+
+pub Refusal is Shown {
+  fn text(self) -> Text { @label }
+}
+
 type Phase = searching | filling(Size) | playing
 
 pub type Driver {

@@ -93,6 +93,10 @@ pub fn Rig.run(edit self, frames: Int) {
   for _ in 0..frames { _ = @step() }
 }
 
+pub fn Rig.request_switch(edit self, to: Link) {
+  with Cards, Selector = edit @simulator, Journal = edit @logbook { @driver.request_switch(to) }
+}
+
 // How many frames it takes for audio to get from the far end to the operators.
 pub fn Rig.latency(self) -> Int? { @sent - 1 - (try @listener.last) }
 
