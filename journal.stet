@@ -21,6 +21,9 @@ pub data Switch { to: Link, first_frame: FrameNumber, cause: Cause }
 pub type Event =
   | switched(Switch)
   | selector_stuck  // It refused a switch. This isn't recorded again until it has made one.
+  // The driver took its timing afresh from this link, and jumped forward by this many frame
+  // numbers, or back if it's negative.
+  | realigned(Link, Int)
   | alarm_raised(Link, Alarm)
   | alarm_cleared(Link, Alarm)
   | trusted(Link)  // A repaired link's wait is over.
@@ -57,6 +60,7 @@ fn describe(event: Event) -> Text {
       "switched {links} at frame {switch.first_frame}: {describe_cause(switch.cause)}"
     }
     :selector_stuck => "the selector is stuck"
+    :realigned(link, slip) => "realigned to {link.label}, with a slip of {slip} frames"
     :alarm_raised(link, alarm) => "alarm on {link.label}: {alarm.label}"
     :alarm_cleared(link, alarm) => "alarm on {link.label} cleared: {alarm.label}"
     :trusted(link) => "{link.label} is trusted again"

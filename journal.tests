@@ -12,6 +12,7 @@ test switch_line {
 }
 
 test line {
+  :realigned(:b, -40)           => "1.000125 s: realigned to B, with a slip of -40 frames"
   :selector_stuck               => "1.000125 s: the selector is stuck"
   :alarm_raised(:a, :no_signal) => "1.000125 s: alarm on A: no signal"
   :alarm_cleared(:b, :errors)   => "1.000125 s: alarm on B cleared: errors"

@@ -5,7 +5,7 @@
 
 pub module
 
-part switching
+part realigning, switching
 
 import arrays
 import ./delay_memory { DelayMemory }
@@ -86,6 +86,7 @@ pub fn Driver.service(edit self) -> Played uses hardware.Cards, hardware.Selecto
   if @phase is :searching { @search() }
   for link in Link.all { @supervise(link) }
   if @reason_to_switch() is some(cause) { @switch_links(cause) }
+  @realign_if_needed()
   played = @play()
   for edit stream in @streams { stream.end_frame() }
   @now += 1

@@ -1,0 +1,37 @@
+// Finds the frames again when the only ones on offer don't fit the delay memory, as after the far
+// end restarts its numbering, or when the surviving link is much slower than the one that failed.
+// The audio slips, so this is a last resort.
+
+part of trunks
+
+fn Driver.realign_if_needed(edit self) {
+  if not @has_run_dry() { return }
+  for link in [@active, @standby()] {
+    if @position(link) is some(position) and @should_realign_to(link) {
+      @record(:realigned(link, @memory.lead_of(position +% 1)))
+      @lock_to(position)
+      return
+    }
+  }
+}
+
+// Whether each link that the selector can reach has failed, and lacks the frame that's due.
+fn Driver.has_run_dry(self) -> Bool {
+  @phase is :playing and @is_spent(@active) and (@is_selector_stuck or @is_spent(@standby()))
+}
+
+fn Driver.is_spent(self, link: Link) -> Bool {
+  not @memory.has_due_frame(link) and @health(link) is :failed
+}
+
+// A link that's in step is only given up for a cleaner one. Otherwise two bad links would take
+// turns, and the audio would slip each time.
+fn Driver.should_realign_to(self, link: Link) -> Bool {
+  rival = link.other()
+  if not @is_out_of_range(link) or @has_alarm(link, :no_signal) { return false }
+  if not @is_in_step(rival) { return true }
+  if @is_selector_stuck { return link == @active }
+  @damages_audio(rival) and not @damages_audio(link)
+}
+
+fn Driver.damages_audio(self, link: Link) -> Bool { @has_alarm(link, :severe_errors) }

@@ -1,0 +1,80 @@
+import ../hardware { Link }
+import ./rig { Listener, Rig, quick }
+
+fn realignments(edit rig: Rig) -> List<(Link, Int)> {
+  rig.events()
+    .filter_map(event => if event is :realigned(link, slip) { (link, slip) } else { none })
+}
+
+fn is_playing_again(edit rig: Rig) -> Bool {
+  rig.listener = Listener {}
+  rig.run(1000)
+  rig.listener.is_flawless() and rig.listener.heard == 1000
+}
+
+test "the calls reach a standby that's out of range, and the slip is recorded" {
+  (a, b) = each((10, 500), (500, 10))
+  var rig = Rig(a, b)
+  rig.simulator.route(:a).cable = each(:cut, :mute)
+  rig.run(200)
+  slip = rig.listener.skipped - rig.listener.repeated
+  expect slip != 0 and realignments(edit rig) == [(:b, slip)]
+  expect rig.driver.active is :b and is_playing_again(edit rig)
+}
+
+test "the audio comes back after the far end restarts its numbering" {
+  var rig = Rig(10, 50, quick)
+  rig.simulator.next_number +%= each(u16(300), 32_768, 65_000)
+  rig.run(300)
+  expect realignments(edit rig).size == 1 and rig.listener.repeated == 0
+  expect is_playing_again(edit rig) and rig.driver.is_aligned()
+}
+
+test "links that both come back with the same delays need no realignment" {
+  var rig = Rig(10, 50)
+  for link in Link.all { rig.simulator.route(link).cable = :cut }
+  rig.run(each(300, 65_536))
+  for link in Link.all { rig.simulator.route(link).cable = :sound }
+  rig.run(200)
+  expect realignments(edit rig) == [] and rig.listener.repeated == 0
+  expect rig.listener.skipped == rig.listener.silent and is_playing_again(edit rig)
+}
+
+test "a link that's rerouted out of range is left without a slip" {
+  var rig = Rig(10, 50)
+  rig.simulator.route(:a).delay = 300
+  rig.run(500)
+  expect rig.switches() == [(:b, :alarm(:out_of_range))] and rig.listener.is_flawless()
+}
+
+test "a very noisy link is given up for a clean one that's out of range" {
+  var rig = Rig(10, 500, quick)
+  rig.simulator.route(:a).cable = :noisy(4)
+  rig.run(1000)
+  expect realignments(edit rig).size == 1 and is_playing_again(edit rig)
+}
+
+test "two very noisy links that can't be aligned don't take turns" {
+  var rig = Rig(10, 500, quick)
+  rig.simulator.route(:b).cable = :noisy(4)
+  rig.run(1000)
+  rig.simulator.route(:a).cable = :noisy(4)
+  rig.run(3000)
+  expect realignments(edit rig) == []
+}
+
+test "the driver goes back to the link that a stuck selector is on" {
+  var rig = Rig(10, 500)
+  rig.simulator.is_selector_stuck = true
+  rig.blink(:a)
+  rig.run(200)
+  expect realignments(edit rig).map(((link, _)) => link) == [:b, :a]
+  expect is_playing_again(edit rig)
+}
+
+test "the audio comes back after the driver has missed many ticks" {
+  var rig = Rig(10, 50, quick)
+  for _ in 0..each(17, 150, 1000) { rig.send() }
+  rig.run(600)
+  expect is_playing_again(edit rig)
+}
