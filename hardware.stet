@@ -37,10 +37,24 @@ pub data CardStatus {
   overruns: u16 = 0,    // Frames that were dropped because the card's queue was full.
 }
 
+pub type Arrival =
+  | voice(Frame)
+  | echo(Samples)  // A probe that has come back.
+
 pub port Cards {
   // Takes the oldest frame from a card's queue. A damaged frame is never queued.
-  receive(link: Link) -> voice(Frame) | empty
+  receive(link: Link) -> Arrival?
   status(link: Link) -> CardStatus
+
+  // Joins a card's transmitter to its receiver where they meet the cable. Until the loopback ends,
+  // the cable's frames are lost.
+  start_loopback(link: Link)
+
+  // Sends a test frame around a card's loopback.
+  send_probe(link: Link, samples: Samples)
+
+  // Also discards any probes that haven't been received. It does nothing if there's no loopback.
+  end_loopback(link: Link)
 }
 
 pub port Selector {

@@ -1,8 +1,10 @@
 // Simulates the far end, two cables, their line cards and the selector, and lets you break them.
+// It panics if a driver sends the calls through a loopback.
 
 pub module
 
-import ./hardware { CardStatus, Cards, Frame, FrameNumber, Link, Samples, Selector }
+import arrays
+import ./hardware { Arrival, CardStatus, Cards, Frame, FrameNumber, Link, Samples, Selector }
 
 must only panic explicitly
 
@@ -23,9 +25,19 @@ pub data Route {
   delay: Delay,
   cable: Cable = :sound,
   frames_to_damage: Size = 0,  // A burst of errors, starting with the next frame to arrive.
+
+  // The card sets these bits in every sample. It does so after its checksum, so no counter shows
+  // it.
+  stuck_bits: u8 = 0,
+  loses_probes: Bool = false,
 }
 
-type Card { queue: Deque<Frame> = Deque(), crc_errors: u16 = 0, overruns: u16 = 0 }
+type Card {
+  queue: Deque<Arrival> = Deque(),
+  is_looped: Bool = false,
+  crc_errors: u16 = 0,
+  overruns: u16 = 0,
+}
 
 pub type Simulator {
   routes: [Route; 2],
@@ -44,6 +56,8 @@ pub fn Simulator.new(delay_a: Delay, delay_b: Delay) -> Simulator {
 
 // Returns a link's route, to read or to change, as in `simulator.route(:a).cable = :cut`.
 pub fn Simulator.route(self, link: Link) -> edit Route { @routes[Int(link)] }
+
+pub fn Simulator.is_looped(self, link: Link) -> Bool { @cards[Int(link)].is_looped }
 
 // Moves time on by one frame, in which the far end sends these samples down both cables.
 pub fn Simulator.send(edit self, samples: Samples) {
@@ -68,17 +82,21 @@ fn Simulator.deliver(edit self, link: Link) {
     return
   }
 
-  card.enqueue(@history.get(sent_at % history_size) else panic("a sent frame is in the history"))
+  if card.is_looped { return }
+  frame = @history.get(sent_at % history_size) else panic("a sent frame is in the history")
+  card.enqueue(:voice(Frame { ..frame, samples: route.distort(frame.samples) }))
 }
 
-fn Card.enqueue(edit self, frame: Frame) {
-  if @queue.size < hardware.queue_size { @queue.push_back(frame) } else { @overruns +%= 1 }
+fn Route.distort(self, samples: Samples) -> Samples {
+  arrays.map(samples, sample => sample | @stuck_bits)
+}
+
+fn Card.enqueue(edit self, arrival: Arrival) {
+  if @queue.size < hardware.queue_size { @queue.push_back(arrival) } else { @overruns +%= 1 }
 }
 
 pub Simulator is Cards {
-  fn receive(edit self, link: Link) -> Cards.receive {
-    :voice(@cards[Int(link)].queue.pop_front() else return :empty)
-  }
+  fn receive(edit self, link: Link) -> Arrival? { @cards[Int(link)].queue.pop_front() }
 
   fn status(self, link: Link) -> CardStatus {
     card = @cards[Int(link)]
@@ -88,12 +106,33 @@ pub Simulator is Cards {
       overruns: card.overruns,
     }
   }
+
+  fn start_loopback(edit self, link: Link) {
+    if link == @selected {
+      panic("the link that carries the calls was put into loopback")
+    }
+
+    @cards[Int(link)].is_looped = true
+  }
+
+  fn send_probe(edit self, link: Link, samples: Samples) {
+    if not @is_looped(link) { panic("a probe was sent to the callers") }
+    route = @routes[Int(link)]
+    if not route.loses_probes { @cards[Int(link)].enqueue(:echo(route.distort(samples))) }
+  }
+
+  fn end_loopback(edit self, link: Link) {
+    edit card = @cards[Int(link)]
+    card.is_looped = false
+    card.queue.retain(arrival => arrival is :voice(_))
+  }
 }
 
 pub Simulator is Selector {
   fn position(self) -> Link { @selected }
 
   fn select(edit self, link: Link) -> Selector.select {
+    if @is_looped(link) { panic("the calls were switched to a link in loopback") }
     if @is_selector_stuck { return :stuck }
     @selected = link
     :latched

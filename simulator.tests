@@ -5,7 +5,7 @@ fn Simulator.send_frames(edit self, count: Int) {
 // Empties a card's queue, and returns the numbers of the frames that were in it.
 fn Simulator.collect(edit self, link: Link) -> List<FrameNumber> {
   var numbers = List<FrameNumber>()
-  while @receive(link) is :voice(frame) { numbers.push(frame.number) }
+  while @receive(link) is some(:voice(frame)) { numbers.push(frame.number) }
   numbers
 }
 
@@ -47,4 +47,26 @@ test "the operators hear the selected link, and a stuck selector stays where it 
   expect simulator.select(:a) is :stuck
   simulator.play([1; 32], [2; 32])
   expect simulator.heard == [2; 32]
+}
+
+test "a card in loopback returns its probes, and loses the cable's frames" {
+  var simulator = Simulator(0, 0)
+  simulator.start_loopback(:b)
+  simulator.send_frames(2)
+  for sample in [u8(1), 2] { simulator.send_probe(:b, [sample; 32]) }
+  expect simulator.receive(:b) == :echo([1; 32])
+  simulator.end_loopback(:b)
+  simulator.send_frames(1)
+  expect simulator.collect(:b) == [2]
+}
+
+test "a stuck bit spoils voice and probes alike, and isn't counted" {
+  var simulator = Simulator(0, 0)
+  simulator.route(:b).stuck_bits = 0x10
+  simulator.send([1; 32])
+  simulator.start_loopback(:b)
+  simulator.send_probe(:b, [2; 32])
+  expect simulator.receive(:b) == :voice(Frame { number: 0, samples: [0x11; 32] })
+  expect simulator.receive(:b) == :echo([0x12; 32])
+  expect simulator.status(:b) == CardStatus {}
 }

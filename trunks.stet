@@ -126,7 +126,8 @@ fn Driver.is_unbroken(self, link: Link) -> Bool {
 
 fn Driver.collect_frames(edit self, link: Link) {
   for _ in 0..hardware.queue_size {
-    :voice(frame) = Cards.receive(link) else break
+    arrival = Cards.receive(link) else break
+    :voice(frame) = arrival else continue
     @streams[Int(link)].note_frame(frame.number)
     @memory.put(link, frame)
   }
