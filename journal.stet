@@ -27,6 +27,10 @@ pub type Event =
   | alarm_raised(Link, Alarm)
   | alarm_cleared(Link, Alarm)
   | trusted(Link)  // A repaired link's wait is over.
+  | test_started(Link)
+  | test_passed(Link)
+  | test_failed(Link)
+  | test_abandoned(Link)  // The calls might need the link.
 
 pub data Entry {
   at: Size,  // In frames since the driver started.
@@ -64,6 +68,10 @@ fn describe(event: Event) -> Text {
     :alarm_raised(link, alarm) => "alarm on {link.label}: {alarm.label}"
     :alarm_cleared(link, alarm) => "alarm on {link.label} cleared: {alarm.label}"
     :trusted(link) => "{link.label} is trusted again"
+    :test_started(link) => "loopback test of {link.label} started"
+    :test_passed(link) => "loopback test of {link.label} passed"
+    :test_failed(link) => "loopback test of {link.label} failed"
+    :test_abandoned(link) => "loopback test of {link.label} abandoned"
   }
 }
 

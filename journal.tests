@@ -17,4 +17,8 @@ test line {
   :alarm_raised(:a, :no_signal) => "1.000125 s: alarm on A: no signal"
   :alarm_cleared(:b, :errors)   => "1.000125 s: alarm on B cleared: errors"
   :trusted(:b)                  => "1.000125 s: B is trusted again"
+  :test_started(:b)             => "1.000125 s: loopback test of B started"
+  :test_passed(:b)              => "1.000125 s: loopback test of B passed"
+  :test_failed(:b)              => "1.000125 s: loopback test of B failed"
+  :test_abandoned(:b)           => "1.000125 s: loopback test of B abandoned"
 }

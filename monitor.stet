@@ -7,6 +7,7 @@ pub table Alarm | is_failure: Bool | label: Str {
   no_signal     | true             | "no signal"
   no_frames     | true             | "no frames"
   out_of_range  | true             | "delay out of range"
+  failed_test   | true             | "failed its loopback test"
   severe_errors | true             | "severe errors"
   errors        | false            | "errors"
 }

@@ -34,4 +34,6 @@ fn Driver.should_realign_to(self, link: Link) -> Bool {
   @damages_audio(rival) and not @damages_audio(link)
 }
 
-fn Driver.damages_audio(self, link: Link) -> Bool { @has_alarm(link, :severe_errors) }
+fn Driver.damages_audio(self, link: Link) -> Bool {
+  @has_alarm(link, :severe_errors) or @has_alarm(link, :failed_test)
+}

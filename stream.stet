@@ -27,9 +27,13 @@ pub fn Stream.note_frame(edit self, number: FrameNumber) {
   @newest = number
 }
 
-pub fn Stream.end_frame(edit self) {
+// Frames were missed, so the newest one no longer shows how far the link has got.
+pub fn Stream.note_gap(edit self) { @newest = none }
+
+// A link in loopback can't deliver, so its quiet isn't held against it.
+pub fn Stream.end_frame(edit self, is_looped: Bool = false) {
   @expected = @expected.map(number => number +% 1)
-  @quiet_for += 1
+  if not is_looped { @quiet_for += 1 }
 }
 
 pub fn Stream.has_stopped(self) -> Bool { @quiet_for > longest_quiet }

@@ -17,6 +17,7 @@ pub fn Driver.request_switch(edit self, to: Link) fails Refusal
     :healthy => {}
   }
 
+  if @is_under_test(to) { fail :under_test }
   if not @memory.has_due_frame(to) or not @is_unbroken(to) { fail :not_aligned }
   @switch_links(:operator)
   if @is_selector_stuck { fail :selector_stuck }
@@ -52,6 +53,7 @@ table is_better(standby: Health, active: Health) -> Bool {
 
 // Moves the calls to the standby, unless the selector is stuck.
 fn Driver.switch_links(edit self, cause: Cause) {
+  if @loopback is not none { @abandon_test() }
   to = @standby()
   match Selector.select(to) {
     :latched => {

@@ -5,13 +5,14 @@
 
 pub module
 
-part realigning, switching
+part realigning, self_test, switching
 
 import arrays
 import ./delay_memory { DelayMemory }
 import ./error_meter { ErrorMeter }
 import ./hardware { Cards, FrameNumber, Link, Selector }
 import ./journal { Alarm, Cause, Entry, Event, Journal, Switch }
+import ./loopback { Loopback, Verdict }
 import ./monitor { Monitor }
 import ./stream { Stream }
 
@@ -33,6 +34,10 @@ pub data Settings {
   // How long a link has to be free of alarms before it's trusted again.
   restore_wait: Size = 5 * 60 * hardware.frames_per_second,
   error_limits: ErrorLimits = ErrorLimits {},
+
+  // How long after a link's last loopback test it gets another, if it's the standby. With none,
+  // it's only tested on request.
+  test_interval: Positive? = 60 * 60 * hardware.frames_per_second,
 }
 
 // What the operators heard in one frame.
@@ -48,6 +53,9 @@ pub table Refusal | label: Str {
   not_yet_trusted | "the link is still waiting after a repair"
   not_aligned     | "the link lacks frames that are about to be played"
   selector_stuck  | "the selector is stuck"
+  under_test      | "the link is being tested"
+  carries_calls   | "the link is carrying the calls"
+  standby_needed  | "the other link isn't fit to carry the calls alone"
 }
 
 pub Refusal is Shown {
@@ -55,6 +63,8 @@ pub Refusal is Shown {
 }
 
 type Phase = searching | filling(Size) | playing
+
+data LastTest { at: Size = 0, verdict: Verdict? = none }
 
 pub type Driver {
   settings: Settings,
@@ -65,14 +75,18 @@ pub type Driver {
   streams: [Stream; 2] = [Stream(), Stream()],
   meters: [ErrorMeter; 2],
   monitors: [Monitor; 2] = [Monitor(), Monitor()],
+  loopback: Loopback? = none,  // A test is always of the standby.
+  last_tests: [LastTest; 2] = [LastTest {}; 2],
   pub readonly now: Size = 0,  // In frames since the driver started.
 }
 
 // Takes over the hardware, and leaves the calls on whichever link the selector has.
 pub fn Driver.start(settings: Settings = Settings {}) -> Driver
     uses hardware.Cards, hardware.Selector {
-  // Frames that queued up before now would make a link look slower than it is.
   for link in Link.all {
+    Cards.end_loopback(link)  // An earlier driver may have stopped in the middle of a test.
+
+    // Frames that queued up before now would make a link look slower than it is.
     for _ in 0..hardware.queue_size { _ = Cards.receive(link) }
   }
 
@@ -84,11 +98,16 @@ pub fn Driver.start(settings: Settings = Settings {}) -> Driver
 pub fn Driver.service(edit self) -> Played uses hardware.Cards, hardware.Selector, journal.Journal {
   for link in Link.all { @collect_frames(link) }
   if @phase is :searching { @search() }
+  @judge_test()
   for link in Link.all { @supervise(link) }
   if @reason_to_switch() is some(cause) { @switch_links(cause) }
   @realign_if_needed()
   played = @play()
-  for edit stream in @streams { stream.end_frame() }
+  for link in Link.all {
+    @streams[Int(link)].end_frame(is_looped: @is_under_test(link))
+  }
+
+  @continue_testing()
   @now += 1
   played
 }
@@ -119,6 +138,7 @@ fn Driver.is_in_step(self, link: Link) -> Bool {
 
 fn Driver.is_unbroken(self, link: Link) -> Bool {
   @phase is :playing
+    and not @is_under_test(link)
     and @is_in_step(link)
     and @streams[Int(link)].newest is some(newest)
     and @memory.has_all_until(link, newest)
@@ -127,9 +147,15 @@ fn Driver.is_unbroken(self, link: Link) -> Bool {
 fn Driver.collect_frames(edit self, link: Link) {
   for _ in 0..hardware.queue_size {
     arrival = Cards.receive(link) else break
-    :voice(frame) = arrival else continue
-    @streams[Int(link)].note_frame(frame.number)
-    @memory.put(link, frame)
+    match arrival {
+      :voice(frame) => {
+        @streams[Int(link)].note_frame(frame.number)
+        @memory.put(link, frame)
+      }
+      :echo(samples) => if link != @active and edit @loopback is some(test) {
+        test.note_echo(samples)
+      }
+    }
   }
 }
 
@@ -146,6 +172,7 @@ fn Driver.supervise(edit self, link: Link) {
     :no_signal => not status.has_signal
     :no_frames => @streams[Int(link)].has_stopped()
     :out_of_range => @is_out_of_range(link)
+    :failed_test => @last_tests[Int(link)].verdict is :failed
     :severe_errors => @meters[Int(link)].is_severe
     :errors => @meters[Int(link)].is_degraded
   })

@@ -81,6 +81,10 @@ pub fn Rig.service(edit self) -> Played {
   @listener.hear(@simulator.heard)
   expect (played is :frame(_)) == (@simulator.heard != hardware.silence)
   expect @driver.active == @simulator.selected
+  for link in Link.all {
+    expect @driver.is_under_test(link) == @simulator.is_looped(link)
+  }
+
   played
 }
 
@@ -95,6 +99,10 @@ pub fn Rig.run(edit self, frames: Int) {
 
 pub fn Rig.request_switch(edit self, to: Link) {
   with Cards, Selector = edit @simulator, Journal = edit @logbook { @driver.request_switch(to) }
+}
+
+pub fn Rig.request_test(edit self, link: Link) {
+  with Cards = edit @simulator, Journal = edit @logbook { @driver.request_test(link) }
 }
 
 // How many frames it takes for audio to get from the far end to the operators.

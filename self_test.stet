@@ -1,0 +1,81 @@
+// Runs loopback tests on the standby link. The calls have no backup during one, so it only runs
+// while the active link is in good order.
+
+part of trunks
+
+// A link that failed its test is tried again this often, so that its repair is noticed.
+const retest_interval = hardware.frames_per_second
+
+// Starts a loopback test of a link at an operator's request. The verdict goes in the journal. Call
+// it between calls of `service`.
+pub fn Driver.request_test(edit self, link: Link) fails Refusal
+    uses hardware.Cards, journal.Journal {
+  if link == @active { fail :carries_calls }
+  if @is_under_test(link) { fail :under_test }
+  if not @can_spare_standby() or not Cards.status(@active).has_signal { fail :standby_needed }
+  @start_test()
+}
+
+pub fn Driver.is_under_test(self, link: Link) -> Bool { @loopback is not none and link != @active }
+
+// A failed standby is no backup anyway, so testing it asks less of the active link.
+fn Driver.can_spare_standby(self) -> Bool {
+  is_well_enough = match @health(@active) {
+    :healthy => true
+    :waiting | :degraded => @health(@standby()) is :failed
+    :failed => false
+  }
+
+  is_well_enough and @is_unbroken(@active)
+}
+
+fn Driver.is_test_due(self) -> Bool {
+  last = @last_tests[Int(@standby())]
+  if last.verdict is :failed { return @now - last.at >= retest_interval }
+  @settings.test_interval is some(interval) and @now - last.at >= interval
+}
+
+fn Driver.start_test(edit self) {
+  Cards.start_loopback(@standby())
+  @loopback = Loopback()
+  @record(:test_started(@standby()))
+  @send_probe()
+}
+
+// Sends the next probe of a running test, or starts one that's due.
+fn Driver.continue_testing(edit self) {
+  if @loopback is none {
+    if @is_test_due() and @can_spare_standby() { @start_test() }
+  } else if @can_spare_standby() {
+    @send_probe()
+  } else {
+    @abandon_test()
+  }
+}
+
+fn Driver.send_probe(edit self) {
+  link = @standby()
+  if edit @loopback is some(test) and test.next_probe() is some(probe) {
+    Cards.send_probe(link, probe)
+  }
+}
+
+fn Driver.judge_test(edit self) {
+  verdict = @loopback?.verdict() else return
+  link = @standby()
+  @end_loopback()
+  @last_tests[Int(link)] = LastTest { at: @now, verdict }
+  @record(if verdict is :passed { :test_passed(link) } else { :test_failed(link) })
+}
+
+fn Driver.abandon_test(edit self) {
+  @end_loopback()
+  @record(:test_abandoned(@standby()))
+}
+
+fn Driver.end_loopback(edit self) {
+  link = @standby()
+  Cards.end_loopback(link)
+  @loopback = none
+  @streams[Int(link)].note_gap()
+}

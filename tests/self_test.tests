@@ -1,0 +1,94 @@
+import trunks { Settings }
+import ./rig { Rig, quick }
+
+test "a sound standby passes its test in 1 ms, with no alarm and no break in the audio" {
+  var rig = Rig(50, each(10, 50, 114))
+  rig.request_test(:b)
+  rig.run(8)
+  expect rig.events() == [:test_started(:b), :test_passed(:b)] and not rig.driver.is_aligned()
+  rig.run(200)
+  expect rig.events() == [] and rig.driver.is_aligned() and rig.listener.is_flawless()
+}
+
+test "the link that carries the calls can't be tested" {
+  var rig = Rig(10, 50)
+  rig.request_switch(each(:a, :b))
+  expect rig.request_test(rig.driver.active) fails :carries_calls
+}
+
+test "a link that's being tested can't take the calls, or a second test" {
+  var rig = Rig(10, 50)
+  rig.request_test(:b)
+  expect rig.request_switch(:b) fails :under_test
+  expect rig.request_test(:b) fails :under_test
+  rig.run(8)
+  expect rig.request_switch(:b) fails :not_aligned
+}
+
+test "the standby isn't tested while the active link is in trouble" {
+  var rig = Rig(10, 50)
+  rig.simulator.route(:a).cable = :cut
+  rig.run(each(0, 1, 30))
+  expect rig.request_test(:b) fails :standby_needed
+}
+
+test "a faulty card fails its link, until a later test passes and the wait is over" {
+  var rig = Rig(10, 50, quick)
+  edit route = rig.simulator.route(:b)
+  if each(true, false) { route.stuck_bits = 0x40 } else { route.loses_probes = true }
+  rig.request_test(:b)
+  rig.run(100)
+  expect rig.events() == [:test_started(:b), :test_failed(:b), :alarm_raised(:b, :failed_test)]
+  expect rig.request_switch(:b) fails :link_failed
+
+  rig.simulator.route(:b).stuck_bits = 0
+  rig.simulator.route(:b).loses_probes = false
+  rig.run(8100)
+  expect rig.events() == [:test_started(:b), :test_passed(:b), :alarm_cleared(:b, :failed_test)]
+  expect rig.request_switch(:b) fails :not_yet_trusted
+  rig.run(1000)
+  expect rig.request_switch(:b) succeeds
+  expect rig.listener.is_flawless()
+}
+
+test "routine tests follow the standby" {
+  var rig = Rig(10, 50, Settings { test_interval: 1000 })
+  rig.run(900)
+  expect rig.events() == [:test_started(:b), :test_passed(:b)]
+  rig.request_switch(:b)
+  rig.run(100)
+  expect rig.events()[1..] == [:test_started(:a), :test_passed(:a)]
+  expect rig.listener.is_flawless()
+}
+
+test "a cut during a test loses nothing if the standby is the slower link" {
+  var rig = Rig(10, 50)
+  rig.request_test(:b)
+  rig.run(each(0..7))
+  rig.simulator.route(:a).cable = :cut
+  rig.run(200)
+  expect rig.events().has(:test_abandoned(:b))
+  expect rig.driver.active is :b and rig.listener.is_flawless()
+}
+
+test "a cut near a test of the faster link loses only the frames that the test covered" {
+  var rig = Rig(50, 10)
+  rig.request_test(:b)
+  frames_before_cut = each(0, 3, 8, 40, 45, 48)
+  rig.run(frames_before_cut)
+  rig.simulator.route(:a).cable = :cut
+  rig.run(200)
+
+  // B missed the frames that A would have delivered from 40 frames after the test began.
+  missed = min(frames_before_cut + 1, 8)
+  lost = min(missed, 40 + missed - frames_before_cut)
+  expect rig.listener.silent == lost and rig.listener.repeated == 0 and rig.driver.active is :b
+}
+
+test "a new driver ends a loopback that the last one left" {
+  var rig = Rig(10, 50)
+  rig.request_test(:b)
+  var next = Rig.start(rig.simulator)
+  next.run(400)
+  expect not next.simulator.is_looped(:b) and next.driver.is_aligned()
+}
