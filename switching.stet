@@ -6,6 +6,24 @@ part of trunks
 // they're there already. Call it between calls of `service`.
 pub fn Driver.request_switch(edit self, to: Link) fails Refusal
     uses hardware.Cards, hardware.Selector, journal.Journal {
+  claim before Selector.select(link) {
+    link == to
+      and (old self).health(link) is :healthy
+      and (last Cards.status(link) returned status and status.has_signal)
+      and not (old self).is_under_test(link)
+      and (old @memory).has_due_frame(link)
+  }
+
+  claim if succeeds { @active == to } else { @active == old @active }
+  claim every Journal.record(entry) returned _ {
+    if entry.event is :switched(switch) { switch.cause is :operator }
+  }
+
+  // No frame is played, skipped or dropped.
+  claim identical(@memory, old @memory) and @phase == old @phase and Selector.play never called
+  claim identical(@monitors, old @monitors)
+  claim follows_selector(old self, self) and follows_loopbacks(old self, self)
+
   if to == @active { return }
 
   // The signal may have gone since the alarms were last worked out.

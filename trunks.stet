@@ -5,7 +5,7 @@
 
 pub module
 
-part realigning, self_test, switching
+part realigning, rules, self_test, switching
 
 import arrays
 import ./delay_memory { DelayMemory }
@@ -83,6 +83,11 @@ pub type Driver {
 // Takes over the hardware, and leaves the calls on whichever link the selector has.
 pub fn Driver.start(settings: Settings = Settings {}) -> Driver
     uses hardware.Cards, hardware.Selector {
+  claim Cards.end_loopback(:a) called and Cards.end_loopback(:b) called
+  claim last Selector.position returned link and result.active == link
+  claim every link: Link { not result.is_under_test(link) }
+  claim Cards.start_loopback never called and Selector.select never called
+
   for link in Link.all {
     Cards.end_loopback(link)  // An earlier driver may have stopped in the middle of a test.
 
@@ -96,10 +101,76 @@ pub fn Driver.start(settings: Settings = Settings {}) -> Driver
 
 // Does one frame's work. Call it once for each tick of the line's clock, which is every 125 µs.
 pub fn Driver.service(edit self) -> Played uses hardware.Cards, hardware.Selector, journal.Journal {
-  for link in Link.all { @collect_frames(link) }
+  spec due = old @memory.due
+
+  claim terminates
+
+  // The selector gets one frame, and only moves before it.
+  claim Selector.play.calls.size == 1
+  claim before Selector.select(_) { Selector.play never called }
+
+  // Frames are played in order, and a switch plays the very frame that was due.
+  claim if old @phase is :playing and not has_realigned() {
+    (result == :frame(due) or result == :lost(due))
+      and @memory.due == due +% 1
+      and @phase is :playing
+  }
+
+  claim if @active != old @active { result == :frame(due) and not has_realigned() }
+
+  // The frames that aren't due yet are kept.
+  claim if old @phase is :playing and not has_realigned() {
+    every link: Link {
+      every number: FrameNumber {
+        number == due
+          or (old @memory).get(link, number) is none
+          or @memory.get(link, number) is not none
+      }
+    }
+  }
+
+  // A working link's frame is never replaced by silence, unless the selector is stuck.
+  claim every link: Link {
+    if old @phase is :playing
+        and (old @memory).has_due_frame(link)
+        and @health(link) is not :failed {
+      result == :frame(due) or Selector.select returned :stuck
+    }
+  }
+
+  // The calls only go to a failed link from another failed link.
+  claim if @health(@active) is :failed and @active != old @active {
+    @health(old @active) is :failed
+  }
+
+  claim every Cards.status(link) returned status { status.has_signal or @health(link) is :failed }
+
+  // Until its wait is over, a link only takes calls from one that has failed or lacks the frame.
+  claim every link: Link { keeps_wait(old self, self, link) }
+  claim if @active != old @active and @health(@active) is not :healthy {
+    @health(old @active) is :failed or not (old @memory).has_due_frame(old @active)
+  }
+
+  // The calls and a loopback never meet.
+  claim before Cards.start_loopback(link) {
+    (link == old @active) == (Selector.select returned :latched)
+  }
+
+  claim before Selector.select(link) {
+    link != old @active
+      and Cards.start_loopback never called
+      and (not (old self).is_under_test(link) or Cards.end_loopback(link) called)
+  }
+
+  claim before Cards.end_loopback(_) { Cards.start_loopback never called }
+  claim follows_selector(old self, self) and follows_loopbacks(old self, self)
+
+  @collect_frames(:a)
+  @collect_frames(:b)
   if @phase is :searching { @search() }
   @judge_test()
-  for link in Link.all { @supervise(link) }
+  @supervise(:a)
+  @supervise(:b)
   if @reason_to_switch() is some(cause) { @switch_links(cause) }
   @realign_if_needed()
   played = @play()
@@ -145,6 +216,16 @@ fn Driver.is_unbroken(self, link: Link) -> Bool {
 }
 
 fn Driver.collect_frames(edit self, link: Link) {
+  // Every frame that arrives in time is stored, and none that was stored is dropped.
+  claim every Cards.receive(_) returned arrival {
+    if arrival is some(:voice(frame)) and @memory.has_room_for(frame.number) {
+      @memory.get(link, frame.number) is not none
+    }
+  }
+
+  claim keeps_frames(old @memory, @memory)
+  claim (@loopback is none) == (old @loopback is none)
+
   for _ in 0..hardware.queue_size {
     arrival = Cards.receive(link) else break
     match arrival {
@@ -166,6 +247,14 @@ fn Driver.is_out_of_range(self, link: Link) -> Bool {
 
 // Reads a card's registers, and raises or clears its link's alarms.
 fn Driver.supervise(edit self, link: Link) {
+  claim every Cards.status(asked) returned status {
+    asked == link and (status.has_signal or @health(link) is :failed)
+  }
+
+  claim identical(@monitors[Int(link.other())], old @monitors[Int(link.other())])
+  claim keeps_wait(old self, self, link)
+  claim not has_recorded_switch() and not has_realigned()
+
   status = Cards.status(link)
   @meters[Int(link)].update(status, @settings.error_limits)
   faults = arrays.map(Alarm.all, alarm => match alarm {
@@ -183,6 +272,8 @@ fn Driver.supervise(edit self, link: Link) {
 }
 
 fn Driver.record_changes(self, link: Link, before: Monitor) {
+  claim not has_recorded_switch() and not has_realigned()
+
   for alarm in Alarm.all {
     is_raised = @has_alarm(link, alarm)
     if is_raised == before.has(alarm) { continue }
@@ -204,6 +295,16 @@ fn Driver.lock_to(edit self, position: FrameNumber) {
 }
 
 fn Driver.play(edit self) -> Played {
+  // The selector is fed each link's copy of the frame that's due.
+  claim before Selector.play(a, b) {
+    if old @phase is :playing {
+      a == ((old @memory).get(:a, old @memory.due) else hardware.silence)
+        and b == ((old @memory).get(:b, old @memory.due) else hardware.silence)
+    }
+  }
+
+  claim (result is :frame(_)) == (old @phase is :playing and (old @memory).has_due_frame(@active))
+
   due = @memory.due
   var played = Played.nothing
   if @phase is :playing {

@@ -1,0 +1,53 @@
+// The terms that the driver's claims are written in. Each compares the driver before one of its
+// calls with the driver after it, and with what that call did to the hardware and the journal.
+
+part of trunks
+
+// `active` changes exactly when the selector does, and each change is in the journal.
+spec fn follows_selector(before: Driver, after: Driver) -> Bool {
+  Selector.select.calls.size <= 1
+    and (after.active != before.active) == (Selector.select returned :latched)
+    and (after.active != before.active) == has_recorded_switch()
+    and every Journal.record(entry) returned _ {
+      if entry.event is :switched(switch) {
+        switch.to == after.active and switch.first_frame == before.memory.due
+      }
+    }
+}
+
+spec fn has_recorded_switch() -> Bool {
+  any Journal.record(entry) returned _ { entry.event is :switched(_) }
+}
+
+// `is_under_test` says which cards have been left in loopback.
+spec fn follows_loopbacks(before: Driver, after: Driver) -> Bool {
+  every link: Link {
+    after.is_under_test(link)
+      == (Cards.start_loopback(link) called
+        or (before.is_under_test(link) and Cards.end_loopback(link) never called))
+  }
+}
+
+spec fn has_realigned() -> Bool {
+  any Journal.record(entry) returned _ { entry.event is :realigned(_, _) }
+}
+
+spec fn keeps_frames(before: DelayMemory, after: DelayMemory) -> Bool {
+  after.due == before.due and every link: Link {
+    every number: FrameNumber {
+      before.get(link, number) is none or after.get(link, number) is not none
+    }
+  }
+}
+
+// An alarm sets the whole wait, each frame without one takes one frame off it, and a link isn't
+// healthy until none is left.
+spec fn keeps_wait(before: Driver, after: Driver, link: Link) -> Bool {
+  left = after.monitors[Int(link)].wait_left
+  if any alarm: Alarm { after.has_alarm(link, alarm) } {
+    left == before.settings.restore_wait and after.health(link) is not :healthy
+  } else {
+    left == max(before.monitors[Int(link)].wait_left - 1, 0)
+      and (after.health(link) is :healthy) == (left == 0)
+  }
+}
