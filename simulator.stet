@@ -50,6 +50,8 @@ pub type Simulator {
   pub readonly heard: Samples = hardware.silence,  // The last frame that the operators heard.
 }
 
+// The cables start empty, so send frames until both deliver before you start a driver. Otherwise it
+// raises an alarm for a link that has no frames yet, and waits before trusting it.
 pub fn Simulator.new(delay_a: Delay, delay_b: Delay) -> Simulator {
   Simulator { routes: [Route { delay: delay_a }, Route { delay: delay_b }] }
 }
