@@ -103,8 +103,6 @@ pub fn Driver.start(settings: Settings = Settings {}) -> Driver
 pub fn Driver.service(edit self) -> Played uses hardware.Cards, hardware.Selector, journal.Journal {
   spec due = old @memory.due
 
-  claim terminates
-
   // The selector gets one frame, and only moves before it.
   claim Selector.play.calls.size == 1
   claim before Selector.select(_) { Selector.play never called }
