@@ -66,7 +66,8 @@ type Phase = searching | filling(Size) | playing
 
 data LastTest { at: Size = 0, verdict: Verdict? = none }
 
-pub type Driver {
+// It can't be copied, since a copy would go on believing in a selector that has since moved.
+pub unique type Driver {
   settings: Settings,
   pub readonly active: Link,  // The link that carries the calls. The other is the standby.
   pub readonly is_selector_stuck: Bool = false,  // Whether it refused the last switch.
