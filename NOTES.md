@@ -1,13 +1,30 @@
 # Notes
 
 ## Open questions
-- **What's the hardware?** SPEC.md names no line standard or card. The package takes an E1's shape, 32 one-byte samples every 125 µs, with a 16-bit number on each frame.
+- **What's the hardware?** SPEC.md names no line standard or card. The package takes an E1's shape, 32 one-byte samples every 125 µs, with a 16-bit number on each frame. Both links and the driver run on one clock, and only the audio toward the operators is switched.
 - **Is there a request that isn't routine?** SPEC.md says "never", so there's no forced switch.
+- **May a repaired link be used before its wait is over?** It is, if the other link has failed or lacks a frame, since the alternative is silence. It gives the calls back as soon as the other link is healthy and aligned.
+- **Are routine tests worth their risk?** The standby misses 8 frames (1 ms) in a test, or 24 if its probes don't return. If it's the faster link and the active one is cut just then, those frames are lost. Tests are hourly by default, and can be turned off.
+- **Where does the loopback turn around?** At the card. The cable is checked by the live frames that the standby receives the rest of the time.
 
 ## Rules that must always hold
 1. While the links are aligned, a switch never loses or repeats a frame.
 2. The calls are never moved from a healthy link to a failed one, even if an operator asks.
 3. The link that carries the calls is never in a loopback test.
-4. Operators don't hear silence while a working link has the frame.
+4. Operators don't hear silence while a working link has the frame, unless the selector is stuck.
 5. A repaired link isn't trusted until it has been free of alarms for the whole wait.
 6. Every switch is recorded, with its cause.
+
+## Other rules
+- A link fails for no signal, 2 ms without frames in sequence, a delay that's out of range, a failed test or severe errors.
+- An error alarm lasts until a whole window has had fewer than half the errors that raise it. Every alarm clears 10 ms after its fault has gone.
+- A new driver trusts both links until it sees a fault. It remembers no wait or test from an earlier one.
+- The calls don't go back to a link just because it has been repaired.
+- A link that has stopped keeps the calls until its stored frames run out, which takes at most 32 ms. One that's still delivering, but isn't healthy, is left as soon as the other is healthy and aligned.
+- If both links have failed, each frame is played from whichever has it. A frame that can't be played becomes A-law silence.
+- The timing comes from the first link to deliver, or the selected one if both do, and `max_skew` is measured from that link's delay at the time. A link that's out of range stays failed until its delay changes, the driver realigns or a new driver starts.
+- The driver realigns only when each link that it can select has failed and run out of frames, and one is delivering out of range. The audio then pauses for `max_skew` and two frames, and may skip or repeat. The journal says by how much.
+- A test starts only while the active link is healthy and lacks no frame, and is abandoned when that stops being so. If the standby has failed, the active link may also be waiting or degraded.
+- A standby that failed its test is tested again every second.
+- A stuck selector is tried again in each frame that calls for a switch.
+- A refused request is reported to its caller, and isn't put in the journal.

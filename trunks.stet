@@ -36,7 +36,7 @@ pub data Settings {
   error_limits: ErrorLimits = ErrorLimits {},
 
   // How long after a link's last loopback test it gets another, if it's the standby. With none,
-  // it's only tested on request.
+  // it's only tested on request, or after it has failed a test.
   test_interval: Positive? = 60 * 60 * hardware.frames_per_second,
 }
 
