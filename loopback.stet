@@ -1,6 +1,5 @@
 // One loopback test: the probes to send, and the verdict on what comes back.
 
-import arrays
 import ./hardware { Samples }
 
 must only panic explicitly
@@ -24,7 +23,12 @@ fn probe(index: Int) -> Samples {
   require 0 <= index < probe_count
 
   mask: u8 = if index % 2 == 0 { 0 } else { 0xff }
-  arrays.filled_by(channel => u8.wrap(channel * 37 + index / 2 * 11) ^ mask)
+  var samples: Samples = [0; hardware.channel_count]
+  for channel in 0..samples.size {
+    samples[channel] = u8.wrap(channel * 37 + index / 2 * 11) ^ mask
+  }
+
+  samples
 }
 
 // Moves on by one frame, and returns the probe to send in it, if there are any left.

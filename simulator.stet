@@ -3,7 +3,6 @@
 
 pub module
 
-import arrays
 import ./hardware { Arrival, CardStatus, Cards, Frame, FrameNumber, Link, Samples, Selector }
 
 must only panic explicitly
@@ -89,8 +88,9 @@ fn Simulator.deliver(edit self, link: Link) {
   card.enqueue(:voice(Frame { ..frame, samples: route.distort(frame.samples) }))
 }
 
-fn Route.distort(self, samples: Samples) -> Samples {
-  arrays.map(samples, sample => sample | @stuck_bits)
+fn Route.distort(self, take samples: Samples) -> Samples {
+  for edit sample in samples { sample |= @stuck_bits }
+  samples
 }
 
 fn Card.enqueue(edit self, arrival: Arrival) {

@@ -7,10 +7,9 @@ pub module
 
 part realigning, rules, self_test, switching
 
-import arrays
 import ./delay_memory { DelayMemory }
 import ./error_meter { ErrorMeter }
-import ./hardware { Cards, FrameNumber, Link, Selector }
+import ./hardware { CardStatus, Cards, FrameNumber, Link, Selector }
 import ./journal { Alarm, Cause, Entry, Event, Journal, Switch }
 import ./loopback { Loopback, Verdict }
 import ./monitor { Monitor }
@@ -256,18 +255,23 @@ fn Driver.supervise(edit self, link: Link) {
 
   status = Cards.status(link)
   @meters[Int(link)].update(status, @settings.error_limits)
-  faults = arrays.map(Alarm.all, alarm => match alarm {
+  var faults: monitor.Faults = [false; Alarm.all.size]
+  for alarm in Alarm.all { faults[Int(alarm)] = @has_fault(link, alarm, status) }
+
+  before = @monitors[Int(link)]
+  @monitors[Int(link)].update(faults, @settings.restore_wait)
+  @record_changes(link, before)
+}
+
+fn Driver.has_fault(self, link: Link, alarm: Alarm, status: CardStatus) -> Bool {
+  match alarm {
     :no_signal => not status.has_signal
     :no_frames => @streams[Int(link)].has_stopped()
     :out_of_range => @is_out_of_range(link)
     :failed_test => @last_tests[Int(link)].verdict is :failed
     :severe_errors => @meters[Int(link)].is_severe
     :errors => @meters[Int(link)].is_degraded
-  })
-
-  before = @monitors[Int(link)]
-  @monitors[Int(link)].update(faults, @settings.restore_wait)
-  @record_changes(link, before)
+  }
 }
 
 fn Driver.record_changes(self, link: Link, before: Monitor) {

@@ -1,6 +1,5 @@
 // A driver on simulated hardware, with a listener who judges only by the audio that comes out.
 
-import arrays
 import trunks { Driver, ErrorLimits, Played, Settings }
 import ../hardware { Cards, Link, Samples, Selector }
 import ../journal { Cause, Event, Journal, Logbook }
@@ -14,7 +13,8 @@ pub const quick = Settings {
 
 // The far end's nth frame, which is unlike any other frame and unlike silence.
 fn voice(n: Int) -> Samples {
-  var samples: Samples = arrays.filled_by(channel => u8.wrap(n * 7 + channel))
+  var samples: Samples = [0; 32]
+  for channel in 0..32 { samples[channel] = u8.wrap(n * 7 + channel) }
   samples.store_le32(0, u32(n))
   samples
 }
