@@ -1,16 +1,17 @@
 // Follows the frame numbers that arrive on one link.
 
+import ./backlog { Ticks }
 import ./hardware { FrameNumber }
 
 must only panic explicitly
 
-// A link has stopped once it has been quiet for this many frames, which is 2 ms. A shorter time
-// would blame the link when the driver is called late, and collects a full queue at once.
-const longest_quiet = hardware.queue_size
+// A link has stopped once it has been quiet for this many ticks, which is 2 ms.
+const longest_quiet = 16
 
 pub type Stream {
   pub readonly newest: FrameNumber? = none,
   expected: FrameNumber? = none,
+  has_delivered: Bool = false,  // Since the ticks were last noted.
   quiet_for: Size = 0,
 }
 
@@ -21,7 +22,7 @@ pub fn Stream.new() -> Stream { Stream {} }
 pub fn Stream.note_frame(edit self, number: FrameNumber) {
   if @newest == some(number -% 1) {
     @expected = number
-    @quiet_for = 0
+    @has_delivered = true
   }
 
   @newest = number
@@ -30,11 +31,19 @@ pub fn Stream.note_frame(edit self, number: FrameNumber) {
 // Frames were missed, so the newest one no longer shows how far the link has got.
 pub fn Stream.note_gap(edit self) { @newest = none }
 
-// A link in loopback can't deliver, so its quiet isn't held against it.
-pub fn Stream.end_frame(edit self, is_looped: Bool = false) {
-  @expected = @expected.map(number => number +% 1)
-  if not is_looped { @quiet_for += 1 }
+// Takes the time over which the frames that were just noted had to arrive. A link in loopback can't
+// deliver, so its quiet isn't held against it.
+pub fn Stream.note_ticks(edit self, ticks: Ticks, is_looped: Bool = false) {
+  if @has_delivered {
+    @quiet_for = 0
+  } else if not is_looped and not @has_stopped() {
+    @quiet_for += ticks
+  }
+
+  @has_delivered = false
 }
+
+pub fn Stream.end_frame(edit self) { @expected = @expected.map(number => number +% 1) }
 
 pub fn Stream.has_stopped(self) -> Bool { @quiet_for > longest_quiet }
 

@@ -1,10 +1,13 @@
+// Returns the stream as it is in the tick after the last of these frames.
 fn stream_of(numbers: [FrameNumber]) -> Stream {
   var stream = Stream {}
   for number in numbers {
     stream.note_frame(number)
+    stream.note_ticks(1)
     stream.end_frame()
   }
 
+  stream.note_ticks(1)
   stream
 }
 

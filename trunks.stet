@@ -7,6 +7,7 @@ pub module
 
 part realigning, rules, self_test, switching
 
+import ./backlog { Backlog, Ticks }
 import ./delay_memory { DelayMemory }
 import ./error_meter { ErrorMeter }
 import ./hardware { CardStatus, Cards, FrameNumber, Link, Selector }
@@ -73,6 +74,7 @@ pub unique type Driver {
   phase: Phase = :searching,
   memory: DelayMemory = DelayMemory(0),
   streams: [Stream; 2] = [Stream(), Stream()],
+  backlog: Backlog = Backlog(),
   meters: [ErrorMeter; 2],
   monitors: [Monitor; 2] = [Monitor(), Monitor()],
   loopback: Loopback? = none,  // A test is always of the standby.
@@ -163,8 +165,7 @@ pub fn Driver.service(edit self) -> Played uses hardware.Cards, hardware.Selecto
   claim before Cards.end_loopback(_) { Cards.start_loopback never called }
   claim follows_selector(old self, self) and follows_loopbacks(old self, self)
 
-  @collect_frames(:a)
-  @collect_frames(:b)
+  @read_cards()
   if @phase is :searching { @search() }
   @judge_test()
   @supervise(:a)
@@ -172,10 +173,7 @@ pub fn Driver.service(edit self) -> Played uses hardware.Cards, hardware.Selecto
   if @reason_to_switch() is some(cause) { @switch_links(cause) }
   @realign_if_needed()
   played = @play()
-  for link in Link.all {
-    @streams[Int(link)].end_frame(is_looped: @is_under_test(link))
-  }
-
+  for edit stream in @streams { stream.end_frame() }
   @continue_testing()
   @now += 1
   played
@@ -213,7 +211,15 @@ fn Driver.is_unbroken(self, link: Link) -> Bool {
     and @memory.has_all_until(link, newest)
 }
 
-fn Driver.collect_frames(edit self, link: Link) {
+fn Driver.read_cards(edit self) {
+  ticks = @backlog.note_call(max(@collect_frames(:a), @collect_frames(:b)))
+  for link in Link.all {
+    @streams[Int(link)].note_ticks(ticks, is_looped: @is_under_test(link))
+  }
+}
+
+// Empties a card's queue, and returns how many of the far end's frames were in it.
+fn Driver.collect_frames(edit self, link: Link) -> Ticks {
   // Every frame that arrives in time is stored, and none that was stored is dropped.
   claim every Cards.receive(_) returned arrival {
     if arrival is some(:voice(frame)) and @memory.has_room_for(frame.number) {
@@ -224,18 +230,22 @@ fn Driver.collect_frames(edit self, link: Link) {
   claim keeps_frames(old @memory, @memory)
   claim (@loopback is none) == (old @loopback is none)
 
+  var count = 0
   for _ in 0..hardware.queue_size {
     arrival = Cards.receive(link) else break
     match arrival {
       :voice(frame) => {
         @streams[Int(link)].note_frame(frame.number)
         @memory.put(link, frame)
+        count += 1
       }
       :echo(samples) => if link != @active and edit @loopback is some(test) {
         test.note_echo(samples)
       }
     }
   }
+
+  count
 }
 
 // Whether a link is delivering frames too early or too late for the delay memory.

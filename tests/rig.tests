@@ -52,6 +52,7 @@ pub data Rig {
   simulator: Simulator,
   driver: Driver,
   sent: Int,
+  calls_owed: Int = 0,  // The ticks that the driver hasn't been called for yet.
   listener: Listener = Listener {},
   logbook: Logbook = Logbook {},
 }
@@ -74,10 +75,12 @@ pub fn Rig.new(delay_a: Delay, delay_b: Delay, settings: Settings = Settings {})
 pub fn Rig.send(edit self) {
   @simulator.send(voice(@sent))
   @sent += 1
+  @calls_owed += 1
 }
 
 pub fn Rig.service(edit self) -> Played {
   played = with Cards, Selector = edit @simulator, Journal = edit @logbook { @driver.service() }
+  @calls_owed -= 1
   @listener.hear(@simulator.heard)
   expect (played is :frame(_)) == (@simulator.heard != hardware.silence)
   expect @driver.active == @simulator.selected
@@ -95,6 +98,15 @@ pub fn Rig.step(edit self) -> Played {
 
 pub fn Rig.run(edit self, frames: Int) {
   for _ in 0..frames { _ = @step() }
+}
+
+// Lets ticks pass without calling the driver.
+pub fn Rig.fall_behind(edit self, ticks: Int) {
+  for _ in 0..ticks { @send() }
+}
+
+pub fn Rig.catch_up(edit self) {
+  while @calls_owed > 0 { _ = @service() }
 }
 
 pub fn Rig.request_switch(edit self, to: Link) {
