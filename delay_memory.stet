@@ -51,20 +51,24 @@ pub fn DelayMemory.has_all_until(self, link: Link, last: FrameNumber) -> Bool {
   true
 }
 
-// Stores a frame, unless it's too late or too early to fit.
+// Stores a frame, unless it's too late or too early to fit, or the link already has one with that
+// number. If the far end uses a number again, the faster link hears of it first, and replacing its
+// frame would leave the two links with different audio for the same moment.
 pub fn DelayMemory.put(edit self, link: Link, frame: Frame) {
   claim @due == old @due
   claim every other: Link {
     every number: FrameNumber {
       if other == link and number == frame.number and @has_room_for(number) {
-        @get(other, number) == some(frame.samples)
+        @get(other, number) == some((old self).get(other, number) else frame.samples)
       } else {
         @get(other, number) == (old self).get(other, number)
       }
     }
   }
 
-  if @has_room_for(frame.number) { @slots[Int(link)][slot_of(frame.number)] = frame.samples }
+  if @has_room_for(frame.number) and @get(link, frame.number) is none {
+    @slots[Int(link)][slot_of(frame.number)] = frame.samples
+  }
 }
 
 // Moves on to the next frame. The one that was due is forgotten, so it can't be played again.

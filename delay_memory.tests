@@ -41,7 +41,8 @@ test "it agrees with a Map of frames" (start: u16, steps: List<Step>) {
     match step {
       :put(link, lead, sample) => {
         memory.put(link, frame(u16.wrap(due + lead), sample))
-        if 0 <= lead < 256 { model[(link, due + lead)] = [sample; 32] }
+        key = (link, due + lead)
+        if 0 <= lead < 256 and not model.has(key) { model[key] = [sample; 32] }
       }
       :advance(count) => for _ in 0..count {
         for link in Link.all {

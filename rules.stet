@@ -35,7 +35,7 @@ spec fn has_realigned() -> Bool {
 spec fn keeps_frames(before: DelayMemory, after: DelayMemory) -> Bool {
   after.due == before.due and every link: Link {
     every number: FrameNumber {
-      before.get(link, number) is none or after.get(link, number) is not none
+      before.get(link, number) is none or after.get(link, number) == before.get(link, number)
     }
   }
 }

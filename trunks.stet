@@ -124,7 +124,7 @@ pub fn Driver.service(edit self) -> Played uses hardware.Cards, hardware.Selecto
       every number: FrameNumber {
         number == due
           or (old @memory).get(link, number) is none
-          or @memory.get(link, number) is not none
+          or @memory.get(link, number) == (old @memory).get(link, number)
       }
     }
   }

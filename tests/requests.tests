@@ -14,6 +14,20 @@ test "an operator can switch at every frame, and nobody hears it" {
   expect rig.listener.is_flawless()
 }
 
+test "switching changes nothing that's heard while the far end uses some numbers again" {
+  (a, b) = each((10, 50), (50, 10))
+  reused = each(u16(1), 10, 30, 64)
+  var still = Rig(a, b), switched = Rig(a, b)
+  still.simulator.next_number -%= reused
+  switched.simulator.next_number -%= reused
+  for _ in 0..200 {
+    if switched.driver.is_aligned() { switched.request_switch(switched.driver.standby()) }
+    expect switched.step() == still.step() and switched.simulator.heard == still.simulator.heard
+  }
+
+  expect switched.listener.repeated == 0 and switched.listener.skipped == reused
+}
+
 test "asking for the link that has the calls does nothing" {
   var rig = Rig(10, 50)
   rig.request_switch(:a)
