@@ -12,13 +12,16 @@ pub fn Driver.request_test(edit self, link: Link) fails Refusal
     uses hardware.Cards, journal.Journal {
   claim before Cards.start_loopback(looped) { looped == link and looped != old @active }
   claim if succeeds { @is_under_test(link) }
-  claim identical(@memory, old @memory) and @phase == old @phase
+  claim keeps_frames(old @memory, @memory) and @phase == old @phase
   claim identical(@monitors, old @monitors)
   claim @active == old @active and follows_loopbacks(old self, self)
 
   if link == @active { fail :carries_calls }
   if @is_under_test(link) { fail :under_test }
   if not @can_spare_standby() or not Cards.status(@active).has_signal { fail :standby_needed }
+
+  // If the driver is behind, the card's queue may have no room for the first probe's echo.
+  _ = @collect_frames(link)
   @start_test()
 }
 

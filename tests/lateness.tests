@@ -12,10 +12,10 @@ test "a damaged frame after a late call raises no alarm" {
   expect rig.listener.is_flawless()
 }
 
-test "a sound standby stays healthy if its test starts after a late call" {
+test "a sound standby stays healthy if its test starts while the driver is behind" {
   var rig = Rig(10, 50)
   rig.fall_behind(16)
-  for _ in 0..each(1..=16) { _ = rig.service() }
+  for _ in 0..each(0..=16) { _ = rig.service() }
   rig.request_test(:b)
   rig.catch_up()
   rig.run(100)
