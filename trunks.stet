@@ -207,6 +207,7 @@ fn Driver.is_unbroken(self, link: Link) -> Bool {
   @phase is :playing
     and not @is_under_test(link)
     and @is_in_step(link)
+    and not @streams[Int(link)].is_quiet()
     and @streams[Int(link)].newest is some(newest)
     and @memory.has_all_until(link, newest)
 }

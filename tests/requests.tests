@@ -48,6 +48,14 @@ test "a link that was cut since the last frame is refused too" {
   expect rig.request_switch(:b) fails :link_failed
 }
 
+test "a link that has gone quiet is refused before its alarm is raised" {
+  var rig = Rig(10, 20)
+  rig.simulator.route(:b).cable = :mute
+  rig.run(each(1, 16))
+  expect not rig.driver.is_aligned()
+  expect rig.request_switch(:b) fails :not_aligned
+}
+
 test "a degraded link is refused" {
   var rig = Rig(10, 50, quick)
   rig.simulator.route(:b).frames_to_damage = 4

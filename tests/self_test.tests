@@ -32,6 +32,23 @@ test "the standby isn't tested while the active link is in trouble" {
   expect rig.request_test(:b) fails :standby_needed
 }
 
+test "the standby isn't tested once the active link has gone quiet, even before its alarm" {
+  var rig = Rig(10, 20)
+  rig.simulator.route(:a).cable = :mute
+  rig.run(each(1, 10))
+  expect rig.request_test(:b) fails :standby_needed
+}
+
+test "a test is abandoned in the frame that the active link goes quiet" {
+  var rig = Rig(10, 12)
+  rig.request_test(:b)
+  rig.simulator.route(:a).cable = :mute
+  rig.run(1)
+  expect rig.events() == [:test_started(:b), :test_abandoned(:b)]
+  rig.run(200)
+  expect rig.driver.active is :b and rig.listener.is_flawless()
+}
+
 test "a faulty card fails its link, until a later test passes and the wait is over" {
   var rig = Rig(10, 50, quick)
   edit route = rig.simulator.route(:b)
