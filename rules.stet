@@ -32,12 +32,44 @@ spec fn has_realigned() -> Bool {
   any Journal.record(entry) returned _ { entry.event is :realigned(_, _) }
 }
 
+// Whether a card was read until it had nothing left, or had given all that its queue can hold.
+spec fn has_emptied_queue(link: Link) -> Bool {
+  Cards.receive(link) returned none or Cards.receive(link).calls.size >= hardware.queue_size
+}
+
+// Like `keeps_frames`, for a call that plays the frame that was due.
+spec fn keeps_later_frames(before: DelayMemory, after: DelayMemory) -> Bool {
+  keeps_stored = every link: Link {
+    every number: FrameNumber {
+      number == before.due
+        or before.get(link, number) is none
+        or after.get(link, number) == before.get(link, number)
+    }
+  }
+
+  keeps_stored
+    and every Cards.receive(link) returned arrival {
+      if arrival is some(:voice(frame)) and before.has_room_for(frame.number) {
+        frame.number == before.due or after.get(link, frame.number) is not none
+      }
+    }
+}
+
+// No stored frame is dropped or changed, and each one that arrives and fits is stored.
 spec fn keeps_frames(before: DelayMemory, after: DelayMemory) -> Bool {
-  after.due == before.due and every link: Link {
+  keeps_stored = every link: Link {
     every number: FrameNumber {
       before.get(link, number) is none or after.get(link, number) == before.get(link, number)
     }
   }
+
+  after.due == before.due
+    and keeps_stored
+    and every Cards.receive(link) returned arrival {
+      if arrival is some(:voice(frame)) and before.has_room_for(frame.number) {
+        after.get(link, frame.number) is not none
+      }
+    }
 }
 
 // An alarm sets the whole wait, each frame without one takes one frame off it, and a link isn't

@@ -45,8 +45,7 @@ pub fn Stream.note_ticks(edit self, ticks: Ticks, is_looped: Bool = false) {
 
 pub fn Stream.end_frame(edit self) { @expected = @expected.map(number => number +% 1) }
 
-// Whether the latest tick brought no frame in sequence. That's the first sign that a link has
-// failed.
+// Whether the latest tick brought no frame in sequence, which may be a failure's first sign.
 pub fn Stream.is_quiet(self) -> Bool { @quiet_for > 0 }
 
 pub fn Stream.has_stopped(self) -> Bool { @quiet_for > longest_quiet }

@@ -105,6 +105,9 @@ pub fn Driver.start(settings: Settings = Settings {}) -> Driver
 pub fn Driver.service(edit self) -> Played uses hardware.Cards, hardware.Selector, journal.Journal {
   spec due = old @memory.due
 
+  // Both cards are read in every call, whichever has the calls and however they are.
+  claim every link: Link { has_emptied_queue(link) and Cards.status(link) called }
+
   // The selector gets one frame, and only moves before it.
   claim Selector.play.calls.size == 1
   claim before Selector.select(_) { Selector.play never called }
@@ -118,15 +121,9 @@ pub fn Driver.service(edit self) -> Played uses hardware.Cards, hardware.Selecto
 
   claim if @active != old @active { result == :frame(due) and not has_realigned() }
 
-  // The frames that aren't due yet are kept.
-  claim if old @phase is :playing and not has_realigned() {
-    every link: Link {
-      every number: FrameNumber {
-        number == due
-          or (old @memory).get(link, number) is none
-          or @memory.get(link, number) == (old @memory).get(link, number)
-      }
-    }
+  // The frames that aren't due yet are kept, and so is each one that arrives and fits.
+  claim if old @phase is not :searching and not has_realigned() {
+    keeps_later_frames(old @memory, @memory)
   }
 
   // A working link's frame is never replaced by silence, unless the selector is stuck.
@@ -221,13 +218,7 @@ fn Driver.read_cards(edit self) {
 
 // Empties a card's queue, and returns how many of the far end's frames were in it.
 fn Driver.collect_frames(edit self, link: Link) -> Ticks {
-  // Every frame that arrives in time is stored, and none that was stored is dropped.
-  claim every Cards.receive(_) returned arrival {
-    if arrival is some(:voice(frame)) and @memory.has_room_for(frame.number) {
-      @memory.get(link, frame.number) is not none
-    }
-  }
-
+  claim has_emptied_queue(link) and Cards.receive(link.other()) never called
   claim keeps_frames(old @memory, @memory)
   claim (@loopback is none) == (old @loopback is none)
 
