@@ -72,6 +72,43 @@ spec fn keeps_frames(before: DelayMemory, after: DelayMemory) -> Bool {
     }
 }
 
+// Each stored frame was there before, or has just come from its link's card with those samples.
+spec fn stores_only_arrivals(before: DelayMemory, after: DelayMemory) -> Bool {
+  every link: Link {
+    every number: FrameNumber {
+      if after.get(link, number) is some(samples) {
+        before.get(link, number) == some(samples) or has_arrived(link, number, samples)
+      }
+    }
+  }
+}
+
+// Whether what was heard is a link's copy of the frame that was reported, or silence if none was.
+spec fn is_faithful(heard: Samples, played: Played, link: Link, before: DelayMemory) -> Bool {
+  if played is :frame(number) {
+    before.get(link, number) == some(heard) or has_arrived(link, number, heard)
+  } else {
+    heard == hardware.silence
+  }
+}
+
+spec fn has_arrived(link: Link, number: FrameNumber, samples: Samples) -> Bool {
+  any Cards.receive(card) returned arrival {
+    card == link
+      and arrival is some(:voice(frame))
+      and frame.number == number
+      and frame.samples == samples
+  }
+}
+
+// Whether a link's copy of the frame that was due had been stored, or has arrived in this call.
+spec fn has_frame_in_time(before: DelayMemory, link: Link) -> Bool {
+  before.get(link, before.due) is not none
+    or any Cards.receive(card) returned arrival {
+      card == link and arrival is some(:voice(frame)) and frame.number == before.due
+    }
+}
+
 // An alarm sets the whole wait, each frame without one takes one frame off it, and a link isn't
 // healthy until none is left.
 spec fn keeps_wait(before: Driver, after: Driver, link: Link) -> Bool {

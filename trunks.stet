@@ -10,7 +10,7 @@ part realigning, rules, self_test, switching
 import ./backlog { Backlog, Ticks }
 import ./delay_memory { DelayMemory }
 import ./error_meter { ErrorMeter }
-import ./hardware { CardStatus, Cards, FrameNumber, Link, Selector }
+import ./hardware { CardStatus, Cards, FrameNumber, Link, Samples, Selector }
 import ./journal { Alarm, Cause, Entry, Event, Journal, Switch }
 import ./loopback { Loopback, Verdict }
 import ./monitor { Monitor }
@@ -89,6 +89,9 @@ pub fn Driver.start(settings: Settings = Settings {}) -> Driver
   claim last Selector.position returned link and result.active == link
   claim every link: Link { not result.is_under_test(link) }
   claim Cards.start_loopback never called and Selector.select never called
+  claim every link: Link {
+    every number: FrameNumber { result.memory.get(link, number) is none }
+  }
 
   for link in Link.all {
     Cards.end_loopback(link)  // An earlier driver may have stopped in the middle of a test.
@@ -126,12 +129,17 @@ pub fn Driver.service(edit self) -> Played uses hardware.Cards, hardware.Selecto
     keeps_later_frames(old @memory, @memory)
   }
 
+  // The operators hear the samples that the selected link's card gave for that frame, or silence.
+  claim stores_only_arrivals(old @memory, @memory)
+  claim last Selector.play(a, b) returned _
+    and is_faithful(if @active is :a { a } else { b }, result, @active, old @memory)
+
   // A working link's frame is never replaced by silence, unless the selector is stuck.
   claim every link: Link {
-    if old @phase is :playing
-        and (old @memory).has_due_frame(link)
-        and @health(link) is not :failed {
-      result == :frame(due) or Selector.select returned :stuck
+    if old @phase is :playing and result != :frame(due) {
+      @health(link) is :failed
+        or not has_frame_in_time(old @memory, link)
+        or Selector.select returned :stuck
     }
   }
 
@@ -145,7 +153,7 @@ pub fn Driver.service(edit self) -> Played uses hardware.Cards, hardware.Selecto
   // Until its wait is over, a link only takes calls from one that has failed or lacks the frame.
   claim every link: Link { keeps_wait(old self, self, link) }
   claim if @active != old @active and @health(@active) is not :healthy {
-    @health(old @active) is :failed or not (old @memory).has_due_frame(old @active)
+    @health(old @active) is :failed or not has_frame_in_time(old @memory, old @active)
   }
 
   // The calls and a loopback never meet.
@@ -219,7 +227,7 @@ fn Driver.read_cards(edit self) {
 // Empties a card's queue, and returns how many of the far end's frames were in it.
 fn Driver.collect_frames(edit self, link: Link) -> Ticks {
   claim has_emptied_queue(link) and Cards.receive(link.other()) never called
-  claim keeps_frames(old @memory, @memory)
+  claim keeps_frames(old @memory, @memory) and stores_only_arrivals(old @memory, @memory)
   claim (@loopback is none) == (old @loopback is none)
 
   var count = 0
