@@ -17,7 +17,10 @@ fn Driver.realign_if_needed(edit self) {
 
 // Whether each link that the selector can reach has failed, and lacks the frame that's due.
 fn Driver.has_run_dry(self) -> Bool {
-  @phase is :playing and @is_spent(@active) and (@is_selector_stuck or @is_spent(@standby()))
+  // A switch is only tried when the standby has the frame. Otherwise the selector's last refusal
+  // may be long past.
+  was_just_refused = @is_selector_stuck and @memory.has_due_frame(@standby())
+  @phase is :playing and @is_spent(@active) and (was_just_refused or @is_spent(@standby()))
 }
 
 fn Driver.is_spent(self, link: Link) -> Bool {

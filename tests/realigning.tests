@@ -47,6 +47,28 @@ test "a link that's rerouted out of range is left without a slip" {
   expect rig.switches() == [(:b, :alarm(:out_of_range))] and rig.listener.is_flawless()
 }
 
+test "a working link isn't given up for a few missing frames" {
+  var rig = Rig(10, 500)
+  rig.simulator.route(:a).frames_to_damage = each(1, 7, 15)
+  rig.run(200)
+  expect realignments(edit rig) == [] and rig.driver.active is :a
+}
+
+test "a working standby isn't given up for one missing frame, even if the selector once stuck" {
+  var rig = Rig(10, 10)
+  if each(false, true) {
+    rig.simulator.is_selector_stuck = true
+    expect rig.request_switch(:b) fails :selector_stuck
+    rig.simulator.is_selector_stuck = false
+  }
+
+  rig.simulator.route(:a).delay = 400
+  rig.simulator.route(:b).frames_to_damage = 1
+  rig.run(300)
+  expect realignments(edit rig) == [] and rig.driver.active is :b
+  expect rig.listener.silent == 1 and rig.listener.repeated == 0
+}
+
 test "a very noisy link is given up for a clean one that's out of range" {
   var rig = Rig(10, 500, quick)
   rig.simulator.route(:a).cable = :noisy(4)
