@@ -5,6 +5,17 @@
 part of trunks
 
 fn Driver.realign_if_needed(edit self) {
+  proved require every link: Link {
+    if @is_out_of_range(link) { @has_alarm(link, :out_of_range) }
+  }
+
+  claim records_true_slip(old self, self) and not has_recorded_switch()
+  claim if has_realigned() {
+    (old self).has_run_dry() and @phase == :filling(@settings.max_skew + 1) and is_empty(@memory)
+  } else {
+    identical(self, old self)
+  }
+
   if not @has_run_dry() { return }
   for link in [@active, @standby()] {
     if @position(link) is some(position) and @should_realign_to(link) {

@@ -32,6 +32,36 @@ spec fn has_realigned() -> Bool {
   any Journal.record(entry) returned _ { entry.event is :realigned(_, _) }
 }
 
+// Whether each link has failed and lacks the frame that was due. The standby is let off only if the
+// selector has refused it in this very call.
+spec fn has_no_link_left(before: Driver, after: Driver) -> Bool {
+  every link: Link {
+    (after.health(link) is :failed and not has_frame_in_time(before.memory, link))
+      or (link != before.active and Selector.select(link) returned :stuck)
+  }
+}
+
+// A realignment is to a link that has a signal but is out of range, and its entry in the journal
+// says how far the audio jumps.
+spec fn records_true_slip(before: Driver, after: Driver) -> Bool {
+  every Journal.record(entry) returned _ {
+    if entry.event is :realigned(link, slip) {
+      after.has_alarm(link, :out_of_range)
+        and not after.has_alarm(link, :no_signal)
+        and next_to_play(after) == some(before.memory.due +% u16.wrap(slip))
+    }
+  }
+}
+
+// The number of the frame that the operators will hear next, after any pause.
+spec fn next_to_play(driver: Driver) -> FrameNumber? {
+  match driver.phase {
+    :searching => none
+    :filling(left) => driver.memory.due +% u16.wrap(left) +% 1
+    :playing => driver.memory.due
+  }
+}
+
 // Whether a card was read until it had nothing left, or had given all that its queue can hold.
 spec fn has_emptied_queue(link: Link) -> Bool {
   Cards.receive(link) returned none or Cards.receive(link).calls.size >= hardware.queue_size
@@ -70,6 +100,12 @@ spec fn keeps_frames(before: DelayMemory, after: DelayMemory) -> Bool {
         after.get(link, frame.number) is not none
       }
     }
+}
+
+spec fn is_empty(memory: DelayMemory) -> Bool {
+  every link: Link {
+    every number: FrameNumber { memory.get(link, number) is none }
+  }
 }
 
 // Each stored frame was there before, or has just come from its link's card with those samples.

@@ -89,9 +89,7 @@ pub fn Driver.start(settings: Settings = Settings {}) -> Driver
   claim last Selector.position returned link and result.active == link
   claim every link: Link { not result.is_under_test(link) }
   claim Cards.start_loopback never called and Selector.select never called
-  claim every link: Link {
-    every number: FrameNumber { result.memory.get(link, number) is none }
-  }
+  claim result.phase is :searching and is_empty(result.memory)
 
   for link in Link.all {
     Cards.end_loopback(link)  // An earlier driver may have stopped in the middle of a test.
@@ -109,7 +107,8 @@ pub fn Driver.service(edit self) -> Played uses hardware.Cards, hardware.Selecto
   spec due = old @memory.due
 
   // Both cards are read in every call, whichever has the calls and however they are.
-  claim every link: Link { has_emptied_queue(link) and Cards.status(link) called }
+  claim has_emptied_queue(:a) and has_emptied_queue(:b)
+  claim Cards.status(:a) called and Cards.status(:b) called
 
   // The selector gets one frame, and only moves before it.
   claim Selector.play.calls.size == 1
@@ -123,6 +122,20 @@ pub fn Driver.service(edit self) -> Played uses hardware.Cards, hardware.Selecto
   }
 
   claim if @active != old @active { result == :frame(due) and not has_realigned() }
+
+  // A realignment is a last resort, and the journal gives its true slip.
+  claim not has_realigned() or (old @phase is :playing and has_no_link_left(old self, self))
+  claim records_true_slip(old self, self)
+
+  // A pause counts down to the frame that it was waiting for, and nothing else causes one.
+  claim (result is :nothing) == (old @phase is not :playing or has_realigned())
+  claim if has_realigned() { @phase == :filling(@settings.max_skew) }
+  claim if old @phase is :filling(left) {
+    @phase == (if left == 0 { :playing } else { :filling(left - 1) })
+      and next_to_play(self) == next_to_play(old self)
+  }
+
+  claim if @phase is :searching { @position(:a) is none and @position(:b) is none }
 
   // The frames that aren't due yet are kept, and so is each one that arrives and fits.
   claim if old @phase is not :searching and not has_realigned() {
@@ -218,6 +231,9 @@ fn Driver.is_unbroken(self, link: Link) -> Bool {
 }
 
 fn Driver.read_cards(edit self) {
+  claim has_emptied_queue(:a) and has_emptied_queue(:b)
+  claim keeps_frames(old @memory, @memory) and stores_only_arrivals(old @memory, @memory)
+
   ticks = @backlog.note_call(max(@collect_frames(:a), @collect_frames(:b)))
   for link in Link.all {
     @streams[Int(link)].note_ticks(ticks, is_looped: @is_under_test(link))
@@ -259,6 +275,7 @@ fn Driver.supervise(edit self, link: Link) {
     asked == link and (status.has_signal or @health(link) is :failed)
   }
 
+  claim if @is_out_of_range(link) { @has_alarm(link, :out_of_range) }
   claim identical(@monitors[Int(link.other())], old @monitors[Int(link.other())])
   claim keeps_wait(old self, self, link)
   claim not has_recorded_switch() and not has_realigned()
@@ -315,6 +332,14 @@ fn Driver.play(edit self) -> Played {
         and b == ((old @memory).get(:b, old @memory.due) else hardware.silence)
     }
   }
+
+  claim last Selector.play(a, b) returned _
+    and (if @active is :a { a } else { b })
+      == if result is :frame(number) {
+        (old @memory).get(@active, number) else hardware.silence
+      } else {
+        hardware.silence
+      }
 
   claim (result is :frame(_)) == (old @phase is :playing and (old @memory).has_due_frame(@active))
 
