@@ -43,8 +43,17 @@ pub fn DelayMemory.has_due_frame(self, link: Link) -> Bool { @get(link, @due) is
 
 // Whether a link has every frame from the one that's due up to `last`.
 pub fn DelayMemory.has_all_until(self, link: Link, last: FrameNumber) -> Bool {
+  claim result
+    == (@has_room_for(last) and every number: FrameNumber {
+      if number -% @due <= last -% @due { @get(link, number) is not none }
+    })
+
   if not @has_room_for(last) { return false }
   for lead in 0..=(last -% @due) {
+    invariant every number: FrameNumber {
+      if number -% @due < lead { @get(link, number) is not none }
+    }
+
     if @get(link, @due +% lead) is none { return false }
   }
 

@@ -1,7 +1,18 @@
-// The terms that the driver's claims are written in. Each compares the driver before one of its
+// The terms that the driver's claims are written in. Most compare the driver before one of its
 // calls with the driver after it, and with what that call did to the hardware and the journal.
 
 part of trunks
+
+// Whether a link is delivering in range, and has every frame from the one that's due to its newest.
+spec fn can_take_over(driver: Driver, link: Link) -> Bool {
+  stream = driver.streams[Int(link)]
+  driver.phase is :playing
+    and not driver.is_under_test(link)
+    and not driver.has_alarm(link, :no_signal)
+    and not stream.is_quiet()
+    and (stream.position() is some(position) and driver.memory.has_room_for(position))
+    and (stream.newest is some(newest) and driver.memory.has_all_until(link, newest))
+}
 
 // `active` changes exactly when the selector does, and each change is in the journal.
 spec fn follows_selector(before: Driver, after: Driver) -> Bool {
@@ -60,6 +71,10 @@ spec fn next_to_play(driver: Driver) -> FrameNumber? {
     :filling(left) => driver.memory.due +% u16.wrap(left) +% 1
     :playing => driver.memory.due
   }
+}
+
+spec fn has_lost_signal(link: Link) -> Bool {
+  any Cards.status(card) returned status { card == link and not status.has_signal }
 }
 
 // Whether a card was read until it had nothing left, or had given all that its queue can hold.

@@ -12,7 +12,15 @@ pub fn Driver.request_switch(edit self, to: Link) fails Refusal
       and (last Cards.status(link) returned status and status.has_signal)
       and not (old self).is_under_test(link)
       and (old @memory).has_due_frame(link)
+      and can_take_over(old self, link)
   }
+
+  // While the links are aligned, only a fault can turn it down, and they stay aligned.
+  claim if fails and (old self).is_aligned() {
+    @health(to) is not :healthy or has_lost_signal(to) or Selector.select returned :stuck
+  }
+
+  claim @is_aligned() == (old self).is_aligned()
 
   claim if succeeds { @active == to } else { @active == old @active }
   claim every Journal.record(entry) returned _ {

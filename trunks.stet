@@ -123,6 +123,9 @@ pub fn Driver.service(edit self) -> Played uses hardware.Cards, hardware.Selecto
 
   claim if @active != old @active { result == :frame(due) and not has_realigned() }
 
+  // While the links are aligned, that frame is played whatever happens to them or to the selector.
+  claim if (old self).is_aligned() { result == :frame(due) and not has_realigned() }
+
   // A realignment is a last resort, and the journal gives its true slip.
   claim not has_realigned() or (old @phase is :playing and has_no_link_left(old self, self))
   claim records_true_slip(old self, self)
@@ -202,7 +205,14 @@ pub fn Driver.skew(self) -> Int? { Int(i16.wrap((try @position(:a)) -% (try @pos
 
 // Whether both links are delivering, and each has every frame from the next one to be played up to
 // its newest. Either could then take the calls over.
-pub fn Driver.is_aligned(self) -> Bool { @is_unbroken(:a) and @is_unbroken(:b) }
+pub fn Driver.is_aligned(self) -> Bool {
+  claim result == (can_take_over(self, :a) and can_take_over(self, :b))
+  claim if result {
+    @phase is :playing and @memory.has_due_frame(:a) and @memory.has_due_frame(:b)
+  }
+
+  @is_unbroken(:a) and @is_unbroken(:b)
+}
 
 pub fn Driver.standby(self) -> Link { @active.other() }
 

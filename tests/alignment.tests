@@ -27,6 +27,18 @@ test "a link that's too slow or too fast for the memory isn't aligned" {
   expect not rig.driver.is_aligned() and rig.listener.is_flawless()
 }
 
+test "the links aren't aligned while either lacks a frame that's still to be played" {
+  var rig = Rig(10, 10)
+  rig.simulator.route(each(:a, :b)).frames_to_damage = 1
+  for _ in 0..65 {
+    rig.run(1)
+    expect not rig.driver.is_aligned()
+  }
+
+  rig.run(1)
+  expect rig.driver.is_aligned()
+}
+
 test "the audio carries on as the frame numbers wrap around" {
   var simulator = Simulator(10, 50)
   simulator.next_number = 65_000
