@@ -30,6 +30,17 @@ spec fn has_recorded_switch() -> Bool {
   any Journal.record(entry) returned _ { entry.event is :switched(_) }
 }
 
+// Whether a cause is true of the link that the calls left, when the driver moved them by itself.
+spec fn is_true_cause(cause: Cause, before: Driver, after: Driver) -> Bool {
+  match cause {
+    :alarm(alarm) => after.has_alarm(before.active, alarm)
+    :missing_frame => not before.memory.has_due_frame(before.active)
+      and after.health(before.active) is :healthy | :waiting
+    :not_yet_trusted => after.health(before.active) is :waiting
+    :operator => false
+  }
+}
+
 // `is_under_test` says which cards have been left in loopback.
 spec fn follows_loopbacks(before: Driver, after: Driver) -> Bool {
   every link: Link {
@@ -158,6 +169,16 @@ spec fn has_frame_in_time(before: DelayMemory, link: Link) -> Bool {
     or any Cards.receive(card) returned arrival {
       card == link and arrival is some(:voice(frame)) and frame.number == before.due
     }
+}
+
+spec fn reflects_faults(driver: Driver, link: Link) -> Bool {
+  meter = driver.meters[Int(link)]
+  has_failed_test = driver.last_tests[Int(link)].verdict is :failed
+  if driver.streams[Int(link)].has_stopped() or has_failed_test or meter.is_severe {
+    driver.health(link) is :failed
+  } else {
+    not meter.is_degraded or driver.health(link) is not :healthy
+  }
 }
 
 // An alarm sets the whole wait, each frame without one takes one frame off it, and a link isn't

@@ -13,7 +13,7 @@ pub fn Driver.request_test(edit self, link: Link) fails Refusal
   claim before Cards.start_loopback(looped) { looped == link and looped != old @active }
   claim if succeeds { @is_under_test(link) }
   claim keeps_frames(old @memory, @memory) and stores_only_arrivals(old @memory, @memory)
-  claim @phase == old @phase and identical(@monitors, old @monitors)
+  claim @phase == old @phase and identical(@monitors, old @monitors) and @settings == old @settings
   claim @active == old @active and follows_loopbacks(old self, self)
 
   if link == @active { fail :carries_calls }

@@ -89,7 +89,7 @@ pub fn Driver.start(settings: Settings = Settings {}) -> Driver
   claim last Selector.position returned link and result.active == link
   claim every link: Link { not result.is_under_test(link) }
   claim Cards.start_loopback never called and Selector.select never called
-  claim result.phase is :searching and is_empty(result.memory)
+  claim result.settings == settings and result.phase is :searching and is_empty(result.memory)
 
   for link in Link.all {
     Cards.end_loopback(link)  // An earlier driver may have stopped in the middle of a test.
@@ -164,10 +164,13 @@ pub fn Driver.service(edit self) -> Played uses hardware.Cards, hardware.Selecto
     @health(old @active) is :failed
   }
 
+  // A fault that the driver has found counts against its link in that same frame.
   claim every Cards.status(link) returned status { status.has_signal or @health(link) is :failed }
+  claim reflects_faults(self, :a) and reflects_faults(self, :b)
 
   // Until its wait is over, a link only takes calls from one that has failed or lacks the frame.
   claim every link: Link { keeps_wait(old self, self, link) }
+  claim @settings == old @settings
   claim if @active != old @active and @health(@active) is not :healthy {
     @health(old @active) is :failed or not has_frame_in_time(old @memory, old @active)
   }
@@ -185,6 +188,12 @@ pub fn Driver.service(edit self) -> Played uses hardware.Cards, hardware.Selecto
 
   claim before Cards.end_loopback(_) { Cards.start_loopback never called }
   claim follows_selector(old self, self) and follows_loopbacks(old self, self)
+
+  claim every Journal.record(entry) returned _ {
+    if entry.event is :switched(switch) {
+      entry.at == old @now and is_true_cause(switch.cause, old self, self)
+    }
+  }
 
   @read_cards()
   if @phase is :searching { @search() }
@@ -285,8 +294,10 @@ fn Driver.supervise(edit self, link: Link) {
     asked == link and (status.has_signal or @health(link) is :failed)
   }
 
+  claim reflects_faults(self, link)
   claim if @is_out_of_range(link) { @has_alarm(link, :out_of_range) }
   claim identical(@monitors[Int(link.other())], old @monitors[Int(link.other())])
+  claim identical(@meters[Int(link.other())], old @meters[Int(link.other())])
   claim keeps_wait(old self, self, link)
   claim not has_recorded_switch() and not has_realigned()
 
