@@ -14,6 +14,13 @@ spec fn can_take_over(driver: Driver, link: Link) -> Bool {
     and (stream.newest is some(newest) and driver.memory.has_all_until(link, newest))
 }
 
+spec fn may_test_standby(driver: Driver) -> Bool {
+  health = driver.health(driver.active)
+  can_take_over(driver, driver.active)
+    and health is not :failed
+    and (health is :healthy or driver.health(driver.active.other()) is :failed)
+}
+
 // `active` changes exactly when the selector does, and each change is in the journal.
 spec fn follows_selector(before: Driver, after: Driver) -> Bool {
   Selector.select.calls.size <= 1

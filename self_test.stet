@@ -11,7 +11,11 @@ const retest_interval = hardware.frames_per_second
 pub fn Driver.request_test(edit self, link: Link) fails Refusal
     uses hardware.Cards, journal.Journal {
   claim before Cards.start_loopback(looped) { looped == link and looped != old @active }
-  claim if succeeds { @is_under_test(link) }
+  claim if succeeds { @is_under_test(link) and may_test_standby(old self) }
+  claim if fails and link != @active and may_test_standby(old self) {
+    (old self).is_under_test(link) or has_lost_signal(@active)
+  }
+
   claim keeps_frames(old @memory, @memory) and stores_only_arrivals(old @memory, @memory)
   claim @phase == old @phase and identical(@monitors, old @monitors) and @settings == old @settings
   claim @active == old @active and follows_loopbacks(old self, self)
@@ -53,6 +57,8 @@ fn Driver.start_test(edit self) {
 
 // Sends the next probe of a running test, or starts one that's due.
 fn Driver.continue_testing(edit self) {
+  claim if @is_under_test(@standby()) { may_test_standby(self) }
+
   if @loopback is none {
     if @is_test_due() and @can_spare_standby() { @start_test() }
   } else if @can_spare_standby() {

@@ -175,6 +175,9 @@ pub fn Driver.service(edit self) -> Played uses hardware.Cards, hardware.Selecto
     @health(old @active) is :failed or not has_frame_in_time(old @memory, old @active)
   }
 
+  // A test only starts or goes on while the calls can do without the standby.
+  claim if @is_under_test(@standby()) { may_test_standby(self) }
+
   // The calls and a loopback never meet.
   claim before Cards.start_loopback(link) {
     (link == old @active) == (Selector.select returned :latched)
@@ -189,6 +192,7 @@ pub fn Driver.service(edit self) -> Played uses hardware.Cards, hardware.Selecto
   claim before Cards.end_loopback(_) { Cards.start_loopback never called }
   claim follows_selector(old self, self) and follows_loopbacks(old self, self)
 
+  // A switch is recorded with its time and a true cause.
   claim every Journal.record(entry) returned _ {
     if entry.event is :switched(switch) {
       entry.at == old @now and is_true_cause(switch.cause, old self, self)
