@@ -70,13 +70,15 @@ spec fn has_no_link_left(before: Driver, after: Driver) -> Bool {
   }
 }
 
-// A realignment is to a link that has a signal but is out of range, and its entry in the journal
-// says how far the audio jumps.
+// A realignment is to a link that's delivering out of range, and its entry in the journal says how
+// far the numbers jump. A link whose frames fit the memory would give a slip from 1 to its depth.
 spec fn records_true_slip(before: Driver, after: Driver) -> Bool {
   every Journal.record(entry) returned _ {
     if entry.event is :realigned(link, slip) {
       after.has_alarm(link, :out_of_range)
         and not after.has_alarm(link, :no_signal)
+        and after.position(link) is not none
+        and (-32_768 <= slip <= 0 or delay_memory.depth < slip < 32_768)
         and next_to_play(after) == some(before.memory.due +% u16.wrap(slip))
     }
   }
