@@ -4,6 +4,7 @@ import random
 import trunks { Settings }
 import ../hardware { Link }
 import ../simulator { Cable, Route }
+import ./audit { Audit }
 import ./rig { Listener, Rig, quick }
 
 const cables: [Cable; 8] = [:sound, :sound, :sound, :cut, :mute, :noisy(0), :noisy(4), :noisy(60)]
@@ -60,32 +61,12 @@ fn do_anything(edit rig: Rig, edit rng: random.Rng) {
 test "the rules hold whatever fails, and the audio returns after the repairs" (seed: u32) {
   var rng = random.new(seed)
   var rig = Rig(100, 36 + rng.below(129), Settings { ..quick, test_interval: 700 })
-  var recorded_link = Link.a, expected_number: u16? = none
+  var auditor = Audit(rig)
   for _ in 0..30 {
     do_anything(edit rig, edit rng)
     for _ in 0..=any_pause(edit rng) {
-      before = rig.simulator.selected
-      played = rig.step()
-      after = rig.simulator.selected
-      if after != before {
-        expect played is :frame(_)
-        expect rig.driver.health(after) is not :failed or rig.driver.health(before) is :failed
-      }
-
-      // The journal alone tells which link has the calls, and where the numbers jump.
-      for event in rig.events() {
-        if event is :realigned(_, _) { expected_number = none }
-        if event is :switched(switch) {
-          expect switch.to != recorded_link
-          recorded_link = switch.to
-        }
-      }
-
-      expect recorded_link == after
-      if played is :frame(number) | :lost(number) {
-        expect expected_number is none or expected_number == number
-        expected_number = number +% 1
-      }
+      rig.send()
+      auditor.service(edit rig)
     }
   }
 

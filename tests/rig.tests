@@ -51,6 +51,7 @@ pub fn Listener.is_flawless(self) -> Bool {
 pub data Rig {
   simulator: Simulator,
   driver: Driver,
+  settings: Settings,
   sent: Int,
   calls_owed: Int = 0,  // The ticks that the driver hasn't been called for yet.
   listener: Listener = Listener {},
@@ -62,7 +63,7 @@ pub fn Rig.start(take simulator: Simulator, settings: Settings = Settings {}) ->
   sent = max(simulator.route(:a).delay, simulator.route(:b).delay) + 20
   for n in 0..sent { simulator.send(voice(n)) }
   driver = with Cards, Selector = edit simulator { Driver.start(settings) }
-  Rig { simulator, driver, sent }
+  Rig { simulator, driver, settings, sent }
 }
 
 // Starts a driver, and runs it until it's playing.

@@ -1,0 +1,75 @@
+// Checks the rules in NOTES.md at each call of the driver, whatever has been done to the hardware.
+// It only looks at what an importer could: the simulator, the journal and the driver's answers.
+
+import trunks { Played }
+import ../hardware { FrameNumber, Link }
+import ../journal { Alarm }
+import ./rig { Rig }
+
+pub type Audit {
+  recorded_link: Link,
+  next_number: FrameNumber? = none,
+  pause_left: Int = 0,
+  trusted_from: [Int; 2] = [0, 0],  // The earliest time that each link may be healthy.
+  pub alarms: [Int; 2] = [0, 0],    // How many have been raised on each link.
+}
+
+// Make a new one for each driver.
+pub fn Audit.new(rig: Rig) -> Audit { Audit { recorded_link: rig.simulator.selected } }
+
+pub fn Audit.service(edit self, edit rig: Rig) {
+  before = rig.simulator.selected
+  was_aligned = rig.driver.is_aligned()
+  played = rig.service()
+  after = rig.simulator.selected
+  if was_aligned or after != before { expect played is :frame(_) }
+  if after != before and rig.driver.health(before) is not :failed {
+    expect rig.driver.health(after) is not :failed and rig.simulator.route(after).cable is not :cut
+  }
+
+  @read_journal(edit rig)
+  @check_order(played)
+  for link in Link.all { @check_wait(rig, link) }
+}
+
+// The journal alone tells which link has the calls, and how far the numbers jump.
+fn Audit.read_journal(edit self, edit rig: Rig) {
+  for event in rig.events() {
+    match event {
+      :switched(switch) => {
+        expect switch.to != @recorded_link
+        expect @next_number is none or @next_number == switch.first_frame
+        @recorded_link = switch.to
+      }
+      :realigned(_, slip) => {
+        expect rig.driver.health(rig.driver.active) is :failed
+        expect rig.driver.health(rig.driver.standby()) is :failed or rig.simulator.is_selector_stuck
+        @next_number = @next_number.map(number => number +% u16.wrap(slip))
+        @pause_left = rig.settings.max_skew + 2
+      }
+      :alarm_raised(link, _) => @alarms[Int(link)] += 1
+      else => {}
+    }
+  }
+
+  expect @recorded_link == rig.simulator.selected
+}
+
+fn Audit.check_order(edit self, played: Played) {
+  match played {
+    :frame(number) | :lost(number) => {
+      expect @pause_left == 0 and (@next_number is none or @next_number == number)
+      @next_number = number +% 1
+    }
+    :nothing => if @pause_left > 0 { @pause_left -= 1 } else { expect @next_number is none }
+  }
+}
+
+fn Audit.check_wait(edit self, rig: Rig, link: Link) {
+  has_alarm = Alarm.all.any(alarm => rig.driver.has_alarm(link, alarm))
+  if has_alarm or rig.simulator.route(link).cable is :cut {
+    @trusted_from[Int(link)] = rig.driver.now + max(rig.settings.restore_wait, 1)
+  }
+
+  expect (rig.driver.health(link) is :healthy) == (rig.driver.now >= @trusted_from[Int(link)])
+}
