@@ -3,20 +3,25 @@
 
 part of trunks
 
-// Whether a link is delivering in range, and has every frame from the one that's due to its newest.
 spec fn can_take_over(driver: Driver, link: Link) -> Bool {
+  driver.memory.has_due_frame(link) and lacks_no_frame(driver, link)
+}
+
+// Whether a link is delivering in range, and has every frame from the one that's due to its newest.
+spec fn lacks_no_frame(driver: Driver, link: Link) -> Bool {
   stream = driver.streams[Int(link)]
   driver.phase is :playing
     and not driver.is_under_test(link)
     and not driver.has_alarm(link, :no_signal)
     and not stream.is_quiet()
     and (stream.position() is some(position) and driver.memory.has_room_for(position))
-    and (stream.newest is some(newest) and driver.memory.has_all_until(link, newest))
+    and (stream.newest is some(newest)
+      and (newest == driver.memory.due -% 1 or driver.memory.has_all_until(link, newest)))
 }
 
 spec fn may_test_standby(driver: Driver) -> Bool {
   health = driver.health(driver.active)
-  can_take_over(driver, driver.active)
+  lacks_no_frame(driver, driver.active)
     and health is not :failed
     and (health is :healthy or driver.health(driver.active.other()) is :failed)
 }

@@ -39,7 +39,7 @@ fn Driver.can_spare_standby(self) -> Bool {
     :failed => false
   }
 
-  is_well_enough and @is_unbroken(@active)
+  is_well_enough and @is_up_to_date(@active)
 }
 
 fn Driver.is_test_due(self) -> Bool {

@@ -45,7 +45,7 @@ pub fn Driver.request_switch(edit self, to: Link) fails Refusal
   }
 
   if @is_under_test(to) { fail :under_test }
-  if not @memory.has_due_frame(to) or not @is_unbroken(to) { fail :not_aligned }
+  if not @is_unbroken(to) { fail :not_aligned }
   @switch_links(:operator)
   if @is_selector_stuck { fail :selector_stuck }
 }

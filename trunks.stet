@@ -245,12 +245,18 @@ fn Driver.is_in_step(self, link: Link) -> Bool {
 }
 
 fn Driver.is_unbroken(self, link: Link) -> Bool {
+  @memory.has_due_frame(link) and @is_up_to_date(link)
+}
+
+// Whether a link has missed no frame that's still to be played. It may have none stored, if each
+// arrives just as it's due.
+fn Driver.is_up_to_date(self, link: Link) -> Bool {
   @phase is :playing
     and not @is_under_test(link)
     and @is_in_step(link)
     and not @streams[Int(link)].is_quiet()
     and @streams[Int(link)].newest is some(newest)
-    and @memory.has_all_until(link, newest)
+    and (newest +% 1 == @memory.due or @memory.has_all_until(link, newest))
 }
 
 fn Driver.read_cards(edit self) {

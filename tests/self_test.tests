@@ -68,6 +68,19 @@ test "a faulty card fails its link, until a later test passes and the wait is ov
   expect rig.listener.is_flawless()
 }
 
+test "a faulty card is tested again while the active link's frames arrive just as they're due" {
+  var rig = Rig(10, 50, quick)
+  rig.simulator.route(:b).loses_probes = true
+  rig.request_test(:b)
+  rig.run(100)
+  expect rig.driver.has_alarm(:b, :failed_test)
+
+  rig.simulator.route(:a).delay = 10 + 65
+  rig.simulator.route(:b).loses_probes = false
+  rig.run(9200)
+  expect rig.driver.health(:b) is :healthy and rig.listener.is_flawless()
+}
+
 test "routine tests follow the standby" {
   var rig = Rig(10, 50, Settings { test_interval: 1000 })
   rig.run(900)
