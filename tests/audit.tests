@@ -17,7 +17,7 @@ pub type Audit {
 // Make a new one for each driver.
 pub fn Audit.new(rig: Rig) -> Audit { Audit { recorded_link: rig.simulator.selected } }
 
-pub fn Audit.service(edit self, edit rig: Rig) {
+pub fn Audit.service(edit self, edit rig: Rig) -> Played {
   before = rig.simulator.selected
   was_aligned = rig.driver.is_aligned()
   played = rig.service()
@@ -30,6 +30,7 @@ pub fn Audit.service(edit self, edit rig: Rig) {
   @read_journal(edit rig)
   @check_order(played)
   for link in Link.all { @check_wait(rig, link) }
+  played
 }
 
 // The journal alone tells which link has the calls, and how far the numbers jump.

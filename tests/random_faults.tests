@@ -1,79 +1,182 @@
-// Long runs of random faults and requests. The simulator panics if the calls ever meet a loopback.
+// Long runs of random faults, requests and late calls, with every call audited. The simulator
+// panics if the calls ever meet a loopback.
 
 import random
 import trunks { Settings }
-import ../hardware { Link }
-import ../simulator { Cable, Route }
+import ../hardware { FrameNumber, Link }
+import ../simulator { Cable, Route, Simulator }
 import ./audit { Audit }
-import ./rig { Listener, Rig, quick }
+import ./rig { Listener, Rig, quick, voice }
 
 const cables: [Cable; 8] = [:sound, :sound, :sound, :cut, :mute, :noisy(0), :noisy(4), :noisy(60)]
 
-fn any_link(edit rng: random.Rng) -> Link { Link.all[rng.below(2)] }
+type Run {
+  rng: random.Rng,
+  rig: Rig,
+  audit: Audit,
+  most_owed: Int,  // How far behind the driver may get, in calls. With 1, it's always on time.
+  target_owed: Int = 0,
+  sent_as: Map<FrameNumber, List<Int>> = Map(),  // Which of the far end's frames had each number.
+  stuck_bits: [List<u8>; 2] = [[0], [0]],        // All that each card has had.
+}
+
+// Draws `max_skew`, how late the calls may be, and a skew that leaves just room for that, or more.
+fn Run.new(seed: u32, settings: Settings) -> Run {
+  var rng = random.new(seed)
+  max_skew = [64, 127, rng.below(20), rng.below(128)][rng.below(4)]
+  most_owed = min([1, 16, 16, 1 + rng.below(16)][rng.below(4)], max_skew + 1)
+  room = max_skew + 1 - most_owed
+  skew = [-room, room, rng.below(2 * room + 1) - room][min(rng.below(4), 2)]
+  var simulator = Simulator(127, 127 + skew)
+  simulator.next_number = u16(rng.below(65_536))
+  first_number = simulator.next_number
+
+  rig = Rig.start(simulator, Settings { ..settings, max_skew })
+  audit = Audit(rig)
+  var run = Run { rng, rig, audit, most_owed }
+  for n in 0..run.rig.sent { run.sent_as[first_number +% u16(n)] = [n] }
+  run.wait(400)
+  run
+}
+
+fn Run.any_link(edit self) -> Link { Link.all[@rng.below(2)] }
+
+// Lets one tick pass or makes one call, so that a fault or a request can come between any two.
+fn Run.step(edit self) {
+  while @target_owed == @rig.calls_owed {
+    @target_owed = [0, 0, 0, 1, 1, 1, @most_owed, @rng.below(@most_owed + 1)][@rng.below(8)]
+  }
+
+  if @rig.calls_owed < @target_owed {
+    @sent_as.get_or_insert(@rig.simulator.next_number, []).push(@rig.sent)
+    @rig.send()
+  } else if @audit.service(edit @rig) is :frame(number) {
+    expect @was_heard(number)
+  }
+}
+
+// Whether the operators heard a frame that was sent with this number, as the selected card gave it.
+fn Run.was_heard(self, number: FrameNumber) -> Bool {
+  frames = @sent_as.get(number) else return false
+  frames.any(n => @stuck_bits[Int(@rig.simulator.selected)].any(bits => {
+    var samples = voice(n)
+    for edit sample in samples { sample |= bits }
+    samples == @rig.simulator.heard
+  }))
+}
+
+fn Run.wait(edit self, frames: Int) {
+  for _ in 0..2 * frames { @step() }
+}
 
 // Mostly short, so that faults overlap, but sometimes long enough for a link to be trusted again.
-fn any_pause(edit rng: random.Rng) -> Int { rng.below([3, 30, 300, 2500][rng.below(4)]) }
+fn Run.pause(edit self) {
+  longest = [6, 60, 600, 5000][@rng.below(4)]
+  for _ in 0..@rng.below(longest) { @step() }
+}
 
-fn disturb(edit route: Route, edit rng: random.Rng) {
-  match rng.below(6) {
-    0 => route.frames_to_damage = rng.below(6)
-    1 => route.delay = rng.below(400)
-    else => route.cable = cables[rng.below(cables.size)]
+fn Run.disturb(edit self, link: Link) {
+  edit route = @rig.simulator.route(link)
+  match @rng.below(6) {
+    0 => route.frames_to_damage = @rng.below(6)
+    1 => route.delay = @rng.below(400)
+    else => route.cable = cables[@rng.below(cables.size)]
+  }
+}
+
+fn Run.restart(edit self) {
+  @rig.restart()
+  @audit = Audit(@rig)
+}
+
+fn Run.do_anything(edit self) {
+  link = @any_link()
+  match @rng.below(24) {
+    0..=3 => @rig.request_switch(link) catch _ {}
+    4..=6 => @rig.request_test(link) catch _ {}
+    7 => @rig.simulator.is_selector_stuck = @rng.below(3) == 0
+    8 => @rig.simulator.next_number +%= u16(@rng.below(65_536))
+    9 | 10 => {
+      reach = [3, 70, 300, 1000][@rng.below(4)]
+      @rig.simulator.next_number +%= u16.wrap(@rng.below(2 * reach + 1) - reach)
+    }
+    11 => @rig.simulator.route(link).loses_probes = @rng.below(2) == 0
+    12 => {
+      bits = if @rng.below(2) == 0 { u8(0) } else { u8(1 << @rng.below(8)) }
+      @rig.simulator.route(link).stuck_bits = bits
+      @stuck_bits[Int(link)].push(bits)
+    }
+    13 => @restart()
+    else => @disturb(link)
+  }
+}
+
+test "on sound links, late calls and requests raise no alarm and can't be heard" (seed: u32) {
+  set_time_limit(120s)
+  var run = Run(seed, Settings { ..quick, test_interval: 300 })
+  for _ in 0..2 {
+    for _ in 0..10 {
+      link = run.any_link()
+      if run.rng.below(2) == 0 {
+        run.rig.request_switch(link) catch _ {}
+      } else {
+        run.rig.request_test(link) catch _ {}
+      }
+
+      run.pause()
+    }
+
+    run.wait(200)
+    expect run.audit.alarms == [0, 0] and run.rig.listener.is_flawless()
+    run.restart()
   }
 }
 
 test "nothing that happens to one link at a time can be heard" (seed: u32) {
-  var rng = random.new(seed)
-  delays = [100, 36 + rng.below(129)]
-  var rig = Rig(delays[0], delays[1], quick)
+  set_time_limit(120s)
+  var run = Run(seed, quick)
   for _ in 0..3 {
-    victim = any_link(edit rng)
+    victim = run.any_link()
+    sound_route = copy run.rig.simulator.route(victim)
+    run.audit.alarms = [0, 0]
     for _ in 0..10 {
-      match rng.below(4) {
-        0 => rig.request_switch(any_link(edit rng)) catch _ {}
-        1 => rig.request_test(victim) catch _ {}
-        else => disturb(edit rig.simulator.route(victim), edit rng)
+      link = run.any_link()
+      match run.rng.below(4) {
+        0 => run.rig.request_switch(link) catch _ {}
+        1 => run.rig.request_test(victim) catch _ {}
+        else => run.disturb(victim)
       }
 
-      rig.run(any_pause(edit rng))
+      run.pause()
     }
 
     // The next victim is picked once this one's alarms have cleared, before it's trusted.
-    rig.simulator.route(victim) = Route { delay: delays[Int(victim)] }
-    rig.run(1200)
+    run.rig.simulator.route(victim) = sound_route
+    run.wait(1200)
+    expect run.audit.alarms[Int(victim.other())] == 0
   }
 
-  expect rig.listener.is_flawless()
-}
-
-fn do_anything(edit rig: Rig, edit rng: random.Rng) {
-  link = any_link(edit rng)
-  match rng.below(20) {
-    0..=3 => rig.request_switch(link) catch _ {}
-    4..=6 => rig.request_test(link) catch _ {}
-    7 => rig.simulator.is_selector_stuck = rng.below(3) == 0
-    8 => rig.simulator.next_number +%= 1000 + u16(rng.below(60_000))
-    9 => rig.simulator.route(link).loses_probes = rng.below(2) == 0
-    else => disturb(edit rig.simulator.route(link), edit rng)
-  }
+  expect run.rig.listener.is_flawless()
 }
 
 test "the rules hold whatever fails, and the audio returns after the repairs" (seed: u32) {
-  var rng = random.new(seed)
-  var rig = Rig(100, 36 + rng.below(129), Settings { ..quick, test_interval: 700 })
-  var auditor = Audit(rig)
-  for _ in 0..30 {
-    do_anything(edit rig, edit rng)
-    for _ in 0..=any_pause(edit rng) {
-      rig.send()
-      auditor.service(edit rig)
-    }
+  set_time_limit(120s)
+  var run = Run(seed, Settings { ..quick, test_interval: 700 })
+  for _ in 0..36 {
+    run.do_anything()
+    run.pause()
   }
 
+  edit rig = run.rig
+  rig.catch_up()
   rig.simulator.is_selector_stuck = false
-  for link in Link.all { rig.simulator.route(link) = Route { delay: 100 } }
+  for link in Link.all { rig.simulator.route(link) = Route { delay: 127 } }
   rig.run(1500)
   rig.listener = Listener {}
-  rig.run(1000)
-  expect rig.listener.is_flawless() and rig.listener.heard == 1000
+
+  // This saves waiting a second for a card that failed its test to be tried again.
+  rig.request_test(rig.driver.standby()) catch _ {}
+  rig.run(1200)
+  expect rig.listener.is_flawless() and rig.listener.heard == 1200
+  expect Link.all.all(link => rig.driver.health(link) is :healthy)
 }

@@ -12,7 +12,7 @@ pub const quick = Settings {
 }
 
 // The far end's nth frame, which is unlike any other frame and unlike silence.
-fn voice(n: Int) -> Samples {
+pub fn voice(n: Int) -> Samples {
   var samples: Samples = [0; 32]
   for channel in 0..32 { samples[channel] = u8.wrap(n * 7 + channel) }
   samples.store_le32(0, u32(n))
@@ -71,6 +71,14 @@ pub fn Rig.new(delay_a: Delay, delay_b: Delay, settings: Settings = Settings {})
   var rig = Rig.start(Simulator(delay_a, delay_b), settings)
   rig.run(400)
   rig
+}
+
+// Replaces the driver with a new one, on the hardware as the last one left it.
+pub fn Rig.restart(edit self) {
+  @driver = with Cards, Selector = edit @simulator { Driver.start(@settings) }
+  @calls_owed = 0
+  @listener = Listener {}
+  @logbook = Logbook {}
 }
 
 pub fn Rig.send(edit self) {
