@@ -55,11 +55,13 @@ spec fn is_true_cause(cause: Cause, before: Driver, after: Driver) -> Bool {
 
 // `is_under_test` says which cards have been left in loopback.
 spec fn follows_loopbacks(before: Driver, after: Driver) -> Bool {
-  every link: Link {
-    after.is_under_test(link)
-      == (Cards.start_loopback(link) called
-        or (before.is_under_test(link) and Cards.end_loopback(link) never called))
-  }
+  every link: Link { after.is_under_test(link) == is_looped(before, link) }
+}
+
+// Whether a card is in loopback, after what this call has done so far.
+spec fn is_looped(before: Driver, link: Link) -> Bool {
+  Cards.start_loopback(link) called
+    or (before.is_under_test(link) and Cards.end_loopback(link) never called)
 }
 
 spec fn has_realigned() -> Bool {

@@ -11,6 +11,7 @@ const retest_interval = hardware.frames_per_second
 pub fn Driver.request_test(edit self, link: Link) fails Refusal
     uses hardware.Cards, journal.Journal {
   claim before Cards.start_loopback(looped) { looped == link and looped != old @active }
+  claim before Cards.send_probe(probed, _) { is_looped(old self, probed) }
   claim if succeeds { @is_under_test(link) and may_test_standby(old self) }
   claim if fails and link != @active and may_test_standby(old self) {
     (old self).is_under_test(link) or has_lost_signal(@active)

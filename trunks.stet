@@ -189,6 +189,7 @@ pub fn Driver.service(edit self) -> Played uses hardware.Cards, hardware.Selecto
       and (not (old self).is_under_test(link) or Cards.end_loopback(link) called)
   }
 
+  claim before Cards.send_probe(link, _) { is_looped(old self, link) }
   claim before Cards.end_loopback(_) { Cards.start_loopback never called }
   claim follows_selector(old self, self) and follows_loopbacks(old self, self)
 
