@@ -1,5 +1,5 @@
 import trunks { Settings }
-import ../hardware { Selector }
+import ../hardware { Link, Selector }
 import ../simulator { Simulator }
 import ./rig { Rig }
 
@@ -76,4 +76,13 @@ test "the driver starts on the link that the selector has" {
   expect rig.step() is :nothing
   rig.run(200)
   expect rig.driver.active is :b and rig.listener.is_flawless()
+}
+
+test "the timing comes from the selected link if both deliver" {
+  (selected, delay) = each((Link.a, 10), (Link.b, 50))
+  var simulator = Simulator(10, 50)
+  _ = with Selector = edit simulator { Selector.select(selected) }
+  var rig = Rig.start(simulator)
+  rig.run(200)
+  expect rig.latency() == delay + 65
 }

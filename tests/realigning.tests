@@ -85,6 +85,16 @@ test "two very noisy links that can't be aligned don't take turns" {
   expect realignments(edit rig) == []
 }
 
+test "a very noisy link isn't given up for one whose card failed its test" {
+  var rig = Rig(10, 500, quick)
+  rig.simulator.route(:b).stuck_bits = 0x40
+  rig.request_test(:b)
+  rig.run(100)
+  rig.simulator.route(:a).cable = :noisy(4)
+  rig.run(1000)
+  expect rig.driver.health(:a) is :failed and realignments(edit rig) == []
+}
+
 test "the driver goes back to the link that a stuck selector is on" {
   var rig = Rig(10, 500)
   rig.simulator.is_selector_stuck = true

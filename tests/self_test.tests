@@ -68,6 +68,20 @@ test "a faulty card fails its link, until a later test passes and the wait is ov
   expect rig.listener.is_flawless()
 }
 
+test "a test whose probes don't return fails after 3 ms, and is run again a second later" {
+  var rig = Rig(10, 50, Settings { test_interval: none })
+  rig.simulator.route(:b).loses_probes = true
+  rig.request_test(:b)
+  rig.run(23)
+  expect rig.events() == [:test_started(:b)]
+  rig.run(1)
+  expect rig.events() == [:test_failed(:b), :alarm_raised(:b, :failed_test)]
+  rig.run(7999)
+  expect rig.events() == []
+  rig.run(1)
+  expect rig.events() == [:test_started(:b)]
+}
+
 test "a faulty card is tested again while the active link's frames arrive just as they're due" {
   var rig = Rig(10, 50, quick)
   rig.simulator.route(:b).loses_probes = true

@@ -54,6 +54,16 @@ test "a link with an alarm is left before its bad frames are due" {
   expect rig.switches() == [(:b, :alarm(:errors))]
 }
 
+test "a link with an alarm keeps the calls until the other is aligned" {
+  var rig = Rig(10, 50, quick)
+  rig.simulator.route(:a).frames_to_damage = 4
+  rig.simulator.route(:b).frames_to_damage = 1
+  rig.run(26)
+  expect rig.driver.health(:a) is :degraded and rig.switches() == []
+  rig.run(1)
+  expect rig.switches() == [(:b, :alarm(:errors))]
+}
+
 test "the calls don't go to a failed link, even for a frame that only it has" {
   var rig = Rig(10, 10)
   rig.simulator.route(:a).frames_to_damage = 1
