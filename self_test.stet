@@ -19,7 +19,7 @@ pub fn Driver.request_test(edit self, link: Link) fails Refusal
 
   claim keeps_frames(old @memory, @memory) and stores_only_arrivals(old @memory, @memory)
   claim @phase == old @phase and identical(@monitors, old @monitors) and @settings == old @settings
-  claim @active == old @active and follows_loopbacks(old self, self)
+  claim @active == old @active and not has_recorded_switch() and follows_loopbacks(old self, self)
 
   if link == @active { fail :carries_calls }
   if @is_under_test(link) { fail :under_test }

@@ -150,12 +150,12 @@ pub fn Driver.service(edit self) -> Played uses hardware.Cards, hardware.Selecto
   claim last Selector.play(a, b) returned _
     and is_faithful(if @active is :a { a } else { b }, result, @active, old @memory)
 
-  // A working link's frame is never replaced by silence, unless the selector is stuck.
+  // A working link's frame is never replaced by silence, unless the selector is stuck on the other.
   claim every link: Link {
     if old @phase is :playing and result != :frame(due) {
       @health(link) is :failed
         or not has_frame_in_time(old @memory, link)
-        or Selector.select returned :stuck
+        or (link != @active and Selector.select returned :stuck)
     }
   }
 
