@@ -4,7 +4,8 @@
 - **What's the hardware?** SPEC.md names no line standard or card. The package takes an E1's shape, 32 one-byte samples every 125 µs, with a 16-bit number on each frame. Both links and the driver run on one clock, and only the audio toward the operators is switched.
 - **Is there a request that isn't routine?** SPEC.md says "never", so there's no forced switch.
 - **May a repaired link be used before its wait is over?** It is, if the other link has failed or lacks a frame, since the alternative is silence. It gives the calls back as soon as the other link is healthy and aligned.
-- **Are routine tests worth their risk?** The standby misses 8 frames (1 ms) in a test, or 24 if its probes don't return. If it's the faster link and the active one is cut just then, those frames are lost. Tests are hourly by default, and can be turned off.
+- **Are routine tests worth their risk?** The standby misses 8 frames (1 ms) in a test, or 24 if its probes don't return, and up to 15 more if `service` is called late. If the active link fails just then, those that it hadn't yet delivered are lost, which mostly matters if the standby is the faster link. Tests are hourly by default, and can be turned off.
+- **Should a small jump in the far end's numbers be reported?** It isn't, if the frames still fit the delay memory, since by its numbers it looks like a change of delay. A jump back then drops as many frames, with no sign from `service` or the journal.
 - **Where does the loopback turn around?** At the card. The cable is checked by the live frames that the standby receives the rest of the time.
 
 ## Rules that must always hold
@@ -17,6 +18,8 @@
 
 ## Other rules
 - A link fails for no signal, 2 ms without frames in sequence, a delay that's out of range, a failed test or severe errors.
+- A link stops being aligned as soon as one tick brings it no frame in sequence, before any alarm.
+- Calling `service` late isn't held against a link. While it's late, and one link is missing frames, `skew()` may be off by up to 15.
 - An error alarm lasts until a whole window has had fewer than half the errors that raise it. Every alarm clears 10 ms after its fault has gone.
 - A new driver trusts both links until it sees a fault. It remembers no wait or test from an earlier one.
 - The calls don't go back to a link just because it has been repaired.
