@@ -50,10 +50,6 @@ pub fn DelayMemory.has_all_until(self, link: Link, last: FrameNumber) -> Bool {
 
   if not @has_room_for(last) { return false }
   for lead in 0..=(last -% @due) {
-    invariant every number: FrameNumber {
-      if number -% @due < lead { @get(link, number) is not none }
-    }
-
     if @get(link, @due +% lead) is none { return false }
   }
 

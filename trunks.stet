@@ -206,6 +206,12 @@ pub fn Driver.service(edit self) -> Played uses hardware.Cards, hardware.Selecto
   @supervise(:a)
   @supervise(:b)
   if @reason_to_switch() is some(cause) { @switch_links(cause) }
+
+  // If only the standby has the frame, a failed link has just been refused a switch.
+  prove if @has_run_dry() and @memory.has_due_frame(@standby()) {
+    @active == old @active and Selector.select(@standby()) returned :stuck
+  }
+
   @realign_if_needed()
   played = @play()
   for edit stream in @streams { stream.end_frame() }
