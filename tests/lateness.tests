@@ -1,6 +1,6 @@
 // A driver that's called late, and then catches up.
 
-import ./rig { Rig }
+import ./rig { Listener, Rig }
 
 test "a damaged frame after a late call raises no alarm" {
   var rig = Rig(10, 50)
@@ -40,4 +40,20 @@ test "a late driver still fails a link after 2 ms without frames" {
   expect rig.events() == []
   rig.run(1)
   expect rig.events() == [:alarm_raised(:b, :no_frames)]
+}
+
+test "a link that's just too slow fails, even if every call is late" {
+  var rig = Rig(10, 10)
+  rig.simulator.route(:b).delay = 10 + each(66, 75, 80)
+  rig.run_in_bursts(400, 16)
+  expect rig.events() == [:alarm_raised(:b, :out_of_range)]
+}
+
+test "the audio comes back after a jump that's just too far back, even if every call is late" {
+  var rig = Rig(10, 10)
+  rig.simulator.next_number -%= each(u16(66), 75, 80)
+  rig.run_in_bursts(400, 16)
+  rig.listener = Listener {}
+  rig.run_in_bursts(400, 16)
+  expect rig.listener.silent == 0 and rig.listener.is_flawless()
 }

@@ -118,6 +118,14 @@ pub fn Rig.catch_up(edit self) {
   while @calls_owed > 0 { _ = @service() }
 }
 
+// Runs like a caller that only wakes once in so many ticks, and then makes all their calls.
+pub fn Rig.run_in_bursts(edit self, frames: Int, burst: Int) {
+  for _ in 0..frames.ceil_div(burst) {
+    @fall_behind(burst)
+    @catch_up()
+  }
+}
+
 pub fn Rig.request_switch(edit self, to: Link) {
   with Cards, Selector = edit @simulator, Journal = edit @logbook { @driver.request_switch(to) }
 }
