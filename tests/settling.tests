@@ -1,0 +1,45 @@
+// Once the hardware holds still, the driver has to make the most of it, whatever came before.
+
+import random
+import trunks { Settings }
+import ../hardware { Link }
+import ./rig { Listener, Rig, quick }
+
+// Whether the operators hear every frame for a while, which is longer than the memory lasts.
+fn has_clear_audio(edit rig: Rig, burst: Int) -> Bool {
+  rig.listener = Listener {}
+  rig.run_in_bursts(300, burst)
+  rig.listener.is_flawless() and rig.listener.heard >= 300
+}
+
+// Draws how much later frames start to arrive. It's often near the most that fits, either way.
+fn any_shift(edit rng: random.Rng, max_skew: Int) -> Int {
+  [0, max_skew, max_skew - 256, rng.below(600) - 300][rng.below(4)] + rng.below(41) - 20
+}
+
+test "at any pace of calls, sound cables give clear audio, and so does a standby that hasn't failed" (
+  seed: u32,
+) {
+  set_time_limit(120s)
+  var rng = random.new(seed)
+  max_skew = [0, 64, 127, rng.below(128)][rng.below(4)]
+  burst = [16, 1 + rng.below(16)][rng.below(2)]
+  var rig = Rig(320, 320, Settings { ..quick, max_skew })
+  rig.run_in_bursts(16, burst)
+  if rng.below(2) == 0 { rig.restart() }
+  rig.run_in_bursts(16, burst)
+  match rng.below(3) {
+    0 => rig.simulator.next_number -%= u16.wrap(any_shift(edit rng, max_skew))
+    1 => rig.simulator.route(:b).delay += any_shift(edit rng, max_skew)
+    else => for link in Link.all {
+      rig.simulator.route(link).delay += any_shift(edit rng, max_skew)
+    }
+  }
+
+  rig.run_in_bursts(1000, burst)
+  expect has_clear_audio(edit rig, burst)
+  if rig.driver.health(rig.driver.standby()) is not :failed {
+    rig.simulator.route(rig.driver.active).cable = :cut
+    expect has_clear_audio(edit rig, burst)
+  }
+}
