@@ -11,7 +11,11 @@ const longest_quiet = 16
 pub type Stream {
   pub readonly newest: FrameNumber? = none,
   expected: FrameNumber? = none,
-  has_delivered: Bool = false,  // Since the ticks were last noted.
+
+  // How far past its position the link has got, because the driver was called late.
+  pub readonly ahead: Size = 0,
+  arrivals: Size = 0,           // Since the ticks were last noted.
+  has_delivered: Bool = false,  // Whether any of those was in sequence.
   quiet_for: Size = 0,
 }
 
@@ -21,11 +25,14 @@ pub fn Stream.new() -> Stream { Stream {} }
 // stream, and a card that repeats a frame forever counts as stopped.
 pub fn Stream.note_frame(edit self, number: FrameNumber) {
   if @newest == some(number -% 1) {
-    @expected = number
+    // Each frame before it in the card's queue took a tick, which the driver has yet to make up.
+    @expected = number -% u16.wrap(@arrivals)
+    @ahead = @arrivals
     @has_delivered = true
   }
 
   @newest = number
+  @arrivals += 1
 }
 
 // Frames were missed, so the newest one no longer shows how far the link has got.
@@ -40,6 +47,7 @@ pub fn Stream.note_ticks(edit self, ticks: Ticks, is_looped: Bool = false) {
     @quiet_for += ticks
   }
 
+  @arrivals = 0
   @has_delivered = false
 }
 
@@ -50,7 +58,7 @@ pub fn Stream.is_quiet(self) -> Bool { @quiet_for > 0 }
 
 pub fn Stream.has_stopped(self) -> Bool { @quiet_for > longest_quiet }
 
-// The number of the frame that the link should be delivering now, if it's delivering any.
+// The number of the link's frame for the tick that the driver is working on, unless it has stopped.
 pub fn Stream.position(self) -> FrameNumber? {
   if @has_stopped() { none } else { @expected }
 }

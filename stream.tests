@@ -25,3 +25,11 @@ test "a card that repeats one frame has stopped" {
   expect not stream_of([9] + List.filled(16, u16(10))).has_stopped()
   expect stream_of([9] + List.filled(17, u16(10))).has_stopped()
 }
+
+test "frames that queued up for a late call don't move the position on" {
+  var stream = stream_of([9, 10])
+  stream.end_frame()
+  for number in 12..20 { stream.note_frame(u16(number)) }
+  stream.note_ticks(8)
+  expect stream.position() == 12 and stream.ahead == 7
+}

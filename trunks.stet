@@ -246,9 +246,7 @@ fn Driver.position(self, link: Link) -> FrameNumber? { @streams[Int(link)].posit
 
 // Whether a link is delivering frames that fit in the delay memory.
 fn Driver.is_in_step(self, link: Link) -> Bool {
-  not @has_alarm(link, :no_signal)
-    and @position(link) is some(position)
-    and @memory.has_room_for(position)
+  not @has_alarm(link, :no_signal) and @position(link) is not none and not @is_out_of_range(link)
 }
 
 fn Driver.is_unbroken(self, link: Link) -> Bool {
@@ -300,9 +298,12 @@ fn Driver.collect_frames(edit self, link: Link) -> Ticks {
   count
 }
 
-// Whether a link is delivering frames too early or too late for the delay memory.
+// Whether a link is delivering frames too early or too late for the delay memory. A late call finds
+// several at once, and the first and the last both have to fit.
 fn Driver.is_out_of_range(self, link: Link) -> Bool {
-  @position(link) is some(position) and not @memory.has_room_for(position)
+  first = @position(link) else return false
+  last = first +% u16.wrap(@streams[Int(link)].ahead)
+  not @memory.has_room_for(first) or not @memory.has_room_for(last)
 }
 
 // Reads a card's registers, and raises or clears its link's alarms.
