@@ -1,5 +1,6 @@
 // A driver that's called late, and then catches up.
 
+import ../hardware { Link }
 import ./rig { Listener, Rig }
 
 test "a damaged frame after a late call raises no alarm" {
@@ -56,4 +57,30 @@ test "the audio comes back after a jump that's just too far back, even if every 
   rig.listener = Listener {}
   rig.run_in_bursts(400, 16)
   expect rig.listener.silent == 0 and rig.listener.is_flawless()
+}
+
+// Makes 16 calls late, with a link that went mute some ticks before the first of them.
+fn go_mute_while_behind(edit rig: Rig, link: Link, ticks: Int) {
+  rig.fall_behind(16 - ticks)
+  rig.simulator.route(link).cable = :mute
+  rig.fall_behind(ticks)
+  rig.catch_up()
+}
+
+test "the standby isn't tested if the active link went quiet while the driver was behind" {
+  var rig = Rig(10, 10)
+  go_mute_while_behind(edit rig, :a, each(14, 1))
+  expect rig.request_test(:b) fails :standby_needed
+  rig.run_in_bursts(200, 16)
+  expect rig.driver.active is :b and rig.listener.is_flawless()
+}
+
+test "a link that went quiet while the driver was behind is refused, and fails after 2 ms" {
+  var rig = Rig(10, 10)
+  go_mute_while_behind(edit rig, :b, 14)
+  expect rig.request_switch(:b) fails :not_aligned
+  rig.run(2)
+  expect rig.events() == []
+  rig.run(1)
+  expect rig.events() == [:alarm_raised(:b, :no_frames)]
 }
