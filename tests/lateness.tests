@@ -1,6 +1,8 @@
 // A driver that's called late, and then catches up.
 
+import random
 import ../hardware { Link }
+import ../simulator { Cable }
 import ./rig { Listener, Rig }
 
 test "a damaged frame after a late call raises no alarm" {
@@ -83,4 +85,33 @@ test "a link that went quiet while the driver was behind is refused, and fails a
   expect rig.events() == []
   rig.run(1)
   expect rig.events() == [:alarm_raised(:b, :no_frames)]
+}
+
+test "a driver that has caught up knows which links are delivering, as if it had been on time" (
+  seed: u32,
+) {
+  var rng = random.new(seed)
+  delay = rng.below(97)
+  var punctual = Rig(48, delay), late = Rig(48, delay)
+  link = Link.all[rng.below(2)]
+  cable = [Cable.mute, :noisy(0), :cut][rng.below(3)]
+
+  // The link stops twice, and the first time it comes back before it would fail for that.
+  first_stop = rng.below(40)
+  restart = first_stop + if cable is :cut { 0 } else { rng.below(16) }
+  last_stop = restart + 2 + rng.below(150)
+  for tick in 0..last_stop + 60 {
+    is_down = first_stop <= tick < restart or tick >= last_stop
+    punctual.simulator.route(link).cable = if is_down { cable } else { :sound }
+    late.simulator.route(link).cable = punctual.simulator.route(link).cable
+    punctual.run(1)
+    late.fall_behind(1)
+    if late.calls_owed < 16 and rng.below(8) > 0 { continue }
+
+    late.catch_up()
+    expect late.driver.is_aligned() == punctual.driver.is_aligned()
+    for side in Link.all {
+      expect late.driver.has_alarm(side, :no_frames) == punctual.driver.has_alarm(side, :no_frames)
+    }
+  }
 }
