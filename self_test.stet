@@ -59,6 +59,7 @@ fn Driver.start_test(edit self) {
 // Sends the next probe of a running test, or starts one that's due.
 fn Driver.continue_testing(edit self) {
   claim if @is_under_test(@standby()) { may_test_standby(self) }
+  claim follows_loopbacks(old self, self)
 
   if @loopback is none {
     if @is_test_due() and @can_spare_standby() { @start_test() }
@@ -70,6 +71,8 @@ fn Driver.continue_testing(edit self) {
 }
 
 fn Driver.send_probe(edit self) {
+  claim (@loopback is none) == (old @loopback is none)
+
   link = @standby()
   if edit @loopback is some(test) and test.next_probe() is some(probe) {
     Cards.send_probe(link, probe)

@@ -14,8 +14,13 @@ pub type Stream {
 
   // How far past its position the link has got, because the driver was called late.
   pub readonly ahead: Size = 0,
-  arrivals: Size = 0,           // Since the ticks were last noted.
-  has_delivered: Bool = false,  // Whether any of those was in sequence.
+
+  // How many frames have come since the ticks were last noted, and the last that was in sequence.
+  arrivals: Size = 0,
+  delivered: FrameNumber? = none,
+
+  // The frame for the last tick that was noted, whether or not it came.
+  clock: FrameNumber? = none,
   quiet_for: Size = 0,
 }
 
@@ -28,7 +33,7 @@ pub fn Stream.note_frame(edit self, number: FrameNumber) {
     // Each frame before it in the card's queue took a tick, which the driver has yet to make up.
     @expected = number -% u16.wrap(@arrivals)
     @ahead = @arrivals
-    @has_delivered = true
+    @delivered = number
   }
 
   @newest = number
@@ -41,14 +46,24 @@ pub fn Stream.note_gap(edit self) { @newest = none }
 // Takes the time over which the frames that were just noted had to arrive. A link in loopback can't
 // deliver, so its quiet isn't held against it.
 pub fn Stream.note_ticks(edit self, ticks: Ticks, is_looped: Bool = false) {
-  if @has_delivered {
-    @quiet_for = 0
+  @clock = @clock.map(number => number +% u16(ticks))
+  if @delivered.take() is some(last) {
+    quiet = @ticks_since(last, ticks)
+    @clock = last +% u16.wrap(quiet)
+    @quiet_for = if is_looped { 0 } else { quiet }
   } else if not is_looped and not @has_stopped() {
     @quiet_for += ticks
   }
 
   @arrivals = 0
-  @has_delivered = false
+}
+
+// How many of a late call's ticks came after the link's last frame in sequence. Its number tells,
+// unless the numbers have jumped, so the answer is kept to the ticks that its frames didn't take.
+fn Stream.ticks_since(self, last: FrameNumber, ticks: Ticks) -> Size {
+  clock = @clock else return 0
+  spare = ticks - (@ahead + 1)
+  max(min(Int(i16.wrap(clock -% last)), spare), 0)
 }
 
 pub fn Stream.end_frame(edit self) { @expected = @expected.map(number => number +% 1) }

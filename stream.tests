@@ -33,3 +33,19 @@ test "frames that queued up for a late call don't move the position on" {
   stream.note_ticks(8)
   expect stream.position() == 12 and stream.ahead == 7
 }
+
+test "a late call only finds a link quiet if its last ticks brought nothing in sequence" {
+  (numbers, quiet_for) = each(
+    (List.filled_by(2, i => u16(12 + i)), 4),
+    ([12, 13, 13, 13, 13, 13], 4),
+    ([16, 17], 0),
+    ([12, 13, 16, 17], 0),
+    ([2, 3, 4, 5, 6, 7], 0),
+    ([12, 13, 14, 2, 3], 1),
+  )
+
+  var stream = stream_of([9, 10])
+  for number in numbers { stream.note_frame(number) }
+  stream.note_ticks(6)
+  expect stream.quiet_for == quiet_for
+}

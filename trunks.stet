@@ -267,6 +267,7 @@ fn Driver.is_up_to_date(self, link: Link) -> Bool {
 fn Driver.read_cards(edit self) {
   claim has_emptied_queue(:a) and has_emptied_queue(:b)
   claim keeps_frames(old @memory, @memory) and stores_only_arrivals(old @memory, @memory)
+  claim (@loopback is none) == (old @loopback is none)
 
   ticks = @backlog.note_call(max(@collect_frames(:a), @collect_frames(:b)))
   for link in Link.all {
