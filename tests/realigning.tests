@@ -110,3 +110,31 @@ test "the audio comes back after the driver has missed many ticks" {
   rig.run(600)
   expect is_playing_again(edit rig)
 }
+
+test "a very noisy link is given up for a clean one, even if the selector stuck long ago" {
+  var rig = Rig(10, 50, quick)
+  rig.simulator.is_selector_stuck = true
+  expect rig.request_switch(:b) fails :selector_stuck
+  rig.simulator.is_selector_stuck = false
+  rig.run(8000)
+
+  rig.simulator.route(:b).delay = 500
+  rig.simulator.route(:a).cable = :noisy(4)
+  rig.run(1000)
+  expect realignments(edit rig).size == 1 and is_playing_again(edit rig)
+}
+
+test "a stuck selector is tried once a second for a clean link that's out of range" {
+  var rig = Rig(10, 500, quick)
+  rig.simulator.is_selector_stuck = true
+  rig.simulator.route(:a).cable = :noisy(4)
+  for _ in 0..2 {
+    rig.run(8000)
+    expect realignments(edit rig).map(((link, _)) => link) == [:b, :a]
+  }
+
+  expect rig.listener.repeated == 0
+  rig.simulator.is_selector_stuck = false
+  rig.run(8000)
+  expect rig.driver.active is :b and is_playing_again(edit rig)
+}
