@@ -3,6 +3,7 @@
 import random
 import trunks { Settings }
 import ../hardware { Link }
+import ../simulator { Cable, Route }
 import ./rig { Listener, Rig, quick }
 
 // Whether the operators hear every frame for a while, which is longer than the memory lasts.
@@ -42,4 +43,35 @@ test "at any pace of calls, sound cables give clear audio, and so does a standby
     rig.simulator.route(rig.driver.active).cable = :cut
     expect has_clear_audio(edit rig, burst)
   }
+}
+
+const failed_cables: [Cable; 5] = [:cut, :mute, :noisy(1), :noisy(4), :noisy(7)]
+
+fn any_route(edit rng: random.Rng, cable: Cable) -> Route {
+  Route { delay: [10, 50, 320][rng.below(3)], cable }
+}
+
+test "once the selector works, the calls find the one sound link within about a second" (
+  seed: u32,
+) {
+  set_time_limit(120s)
+  var rng = random.new(seed)
+  var rig = Rig(10, 50, quick)
+  for _ in 0..4 {
+    rig.simulator.is_selector_stuck = rng.below(3) > 0
+    rig.request_switch(rig.driver.standby()) catch _ {}
+    cable = if rng.below(2) == 0 { Cable.sound } else { failed_cables[rng.below(5)] }
+    rig.simulator.route(Link.all[rng.below(2)]) = any_route(edit rng, cable)
+    rig.run(rng.below(400))
+  }
+
+  sound = Link.all[rng.below(2)]
+  rig.simulator.is_selector_stuck = false
+  rig.simulator.route(sound) = any_route(edit rng, :sound)
+  rig.simulator.route(sound.other()) = any_route(edit rng, failed_cables[rng.below(5)])
+  burst = 1 + rng.below(16)
+  deadline = rig.driver.now + hardware.frames_per_second + 1000
+  rig.run_in_bursts(300, burst)
+  while not has_clear_audio(edit rig, burst) { expect rig.driver.now < deadline }
+  expect rig.driver.active == sound
 }
