@@ -4,6 +4,10 @@
 
 part of trunks
 
+// The selector is only tried for a link that has the frame that's due, so it takes a realignment to
+// find out whether it's still stuck. That pauses the audio, and isn't done more often than this.
+const selector_retry_interval = hardware.frames_per_second
+
 fn Driver.realign_if_needed(edit self) {
   proved require every link: Link {
     if @is_out_of_range(link) { @has_alarm(link, :out_of_range) }
@@ -28,10 +32,17 @@ fn Driver.realign_if_needed(edit self) {
 
 // Whether each link that the selector can reach has failed, and lacks the frame that's due.
 fn Driver.has_run_dry(self) -> Bool {
-  // A switch is only tried when the standby has the frame. Otherwise the selector's last refusal
-  // may be long past.
-  was_just_refused = @is_selector_stuck and @memory.has_due_frame(@standby())
-  @phase is :playing and @is_spent(@active) and (was_just_refused or @is_spent(@standby()))
+  @phase is :playing and @is_spent(@active) and (@was_just_refused() or @is_spent(@standby()))
+}
+
+// Whether the selector has refused to leave a spent link in this frame. That's only tried when the
+// standby has the frame, and otherwise its last refusal may be long past.
+fn Driver.was_just_refused(self) -> Bool {
+  @is_selector_stuck and @memory.has_due_frame(@standby())
+}
+
+fn Driver.was_refused_lately(self) -> Bool {
+  @is_selector_stuck and @now - @refused_at < selector_retry_interval
 }
 
 fn Driver.is_spent(self, link: Link) -> Bool {
@@ -44,7 +55,8 @@ fn Driver.should_realign_to(self, link: Link) -> Bool {
   rival = link.other()
   if not @is_out_of_range(link) or @has_alarm(link, :no_signal) { return false }
   if not @is_in_step(rival) { return true }
-  if @is_selector_stuck { return link == @active }
+  if @was_just_refused() { return link == @active }
+  if link != @active and @was_refused_lately() { return false }
   @damages_audio(rival) and not @damages_audio(link)
 }
 

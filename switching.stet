@@ -91,6 +91,7 @@ fn Driver.switch_links(edit self, cause: Cause) {
     :stuck => {
       if not @is_selector_stuck { @record(:selector_stuck) }
       @is_selector_stuck = true
+      @refused_at = @now
     }
   }
 }

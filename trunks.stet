@@ -71,6 +71,7 @@ pub unique type Driver {
   settings: Settings,
   pub readonly active: Link,  // The link that carries the calls. The other is the standby.
   pub readonly is_selector_stuck: Bool = false,  // Whether it refused the last switch.
+  refused_at: Size = 0,
   phase: Phase = :searching,
   memory: DelayMemory = DelayMemory(0),
   streams: [Stream; 2] = [Stream(), Stream()],

@@ -138,3 +138,18 @@ test "a stuck selector is tried once a second for a clean link that's out of ran
   rig.run(8000)
   expect rig.driver.active is :b and is_playing_again(edit rig)
 }
+
+test "two very noisy links don't change places because the selector once stuck" {
+  var rig = Rig(10, 10, quick)
+  for link in Link.all { rig.simulator.route(link).cable = :noisy(4) }
+  rig.run(each(1000..1005))
+  rig.simulator.is_selector_stuck = true
+  rig.simulator.route(rig.driver.active).frames_to_damage = 2
+  rig.run(100)
+  expect rig.driver.is_selector_stuck
+  rig.simulator.is_selector_stuck = false
+
+  rig.simulator.route(rig.driver.active).delay = 400
+  rig.run(300)
+  expect realignments(edit rig) == []
+}
