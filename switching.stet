@@ -30,6 +30,7 @@ pub fn Driver.request_switch(edit self, to: Link) fails Refusal
   // No frame is played, skipped or dropped.
   claim identical(@memory, old @memory) and @phase == old @phase and Selector.play never called
   claim Cards.receive never called
+  claim Cards.start_loopback never called and Cards.send_probe never called
   claim identical(@monitors, old @monitors) and @settings == old @settings
   claim follows_selector(old self, self) and follows_loopbacks(old self, self)
 

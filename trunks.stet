@@ -89,7 +89,8 @@ pub fn Driver.start(settings: Settings = Settings {}) -> Driver
   claim Cards.end_loopback(:a) called and Cards.end_loopback(:b) called
   claim last Selector.position returned link and result.active == link
   claim every link: Link { not result.is_under_test(link) }
-  claim Cards.start_loopback never called and Selector.select never called
+  claim Cards.start_loopback never called and Cards.send_probe never called
+  claim Selector.select never called and Selector.play never called
   claim result.settings == settings and result.phase is :searching and is_empty(result.memory)
 
   for link in Link.all {
