@@ -2,7 +2,7 @@
 
 import random
 import ../hardware { Link }
-import ../simulator { Cable }
+import ../simulator { Cable, Simulator }
 import ./rig { Listener, Rig }
 
 test "a damaged frame after a late call raises no alarm" {
@@ -114,4 +114,20 @@ test "a driver that has caught up knows which links are delivering, as if it had
       expect late.driver.has_alarm(side, :no_frames) == punctual.driver.has_alarm(side, :no_frames)
     }
   }
+}
+
+test "a late first call loses no frame, and leaves the slower link all of its room" {
+  var rig = Rig.start(Simulator(10, 74))
+  rig.fall_behind(each(2, 16))
+  rig.catch_up()
+  for _ in 0..200 { expect rig.step() is not :lost(_) }
+  expect rig.events() == [] and rig.driver.is_aligned()
+}
+
+test "no frame is lost after the pause, if the driver realigns while it's late" {
+  var rig = Rig(10, 10)
+  rig.simulator.next_number +%= 1000
+  rig.run_in_bursts(80, 16)
+  expect rig.events().any(event => event is :realigned(_, _))
+  for _ in 0..200 { expect rig.step() is not :lost(_) }
 }
