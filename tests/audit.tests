@@ -12,6 +12,7 @@ pub type Audit {
   pause_left: Int = 0,
   trusted_from: [Int; 2] = [0, 0],  // The earliest time that each link may be healthy.
   pub alarms: [Int; 2] = [0, 0],    // How many have been raised on each link.
+  pub misses: Int = 0,              // Frames that the active link turned out to lack.
 }
 
 // Make a new one for each driver.
@@ -27,6 +28,7 @@ pub fn Audit.service(edit self, edit rig: Rig) -> Played {
     expect rig.driver.health(after) is not :failed and rig.simulator.route(after).cable is not :cut
   }
 
+  if played is :lost(_) { @misses += 1 }
   @read_journal(edit rig)
   @check_order(played)
   for link in Link.all { @check_wait(rig, link) }
@@ -41,6 +43,7 @@ fn Audit.read_journal(edit self, edit rig: Rig) {
         expect switch.to != @recorded_link
         expect @next_number is none or @next_number == switch.first_frame
         @recorded_link = switch.to
+        if switch.cause is :missing_frame { @misses += 1 }
       }
       :realigned(_, slip) => {
         expect rig.driver.health(rig.driver.active) is :failed

@@ -127,7 +127,7 @@ test "on sound links, late calls and requests raise no alarm and can't be heard"
     }
 
     run.wait(200)
-    expect run.audit.alarms == [0, 0] and run.rig.listener.is_flawless()
+    expect run.audit.alarms == [0, 0] and run.audit.misses == 0 and run.rig.listener.is_flawless()
     run.restart()
   }
 }
