@@ -26,7 +26,7 @@
 - A link that has stopped keeps the calls until its stored frames run out, which takes at most 32 ms. One that's still delivering, but isn't healthy, is left as soon as the other is healthy and aligned.
 - If both links have failed, each frame is played from whichever has it. A frame that can't be played becomes A-law silence.
 - The timing comes from the first link to deliver, or the selected one if both do, and `max_skew` is measured from that link's delay at the time. A link that's out of range stays failed until its delay changes, the driver realigns or a new driver starts.
-- The driver realigns only when each link that it can select has failed and run out of frames, and one is delivering out of range. A link has run out if it lacks the frame that's due, and the standby can be selected unless the selector has refused it in that very frame. The audio then pauses for `max_skew` and two frames, and may skip or repeat. The journal says by how much.
+- The driver realigns only when each link that it can select has failed and run out of frames, and one is delivering out of range. A link has run out if it lacks the frame that's due, and the standby can be selected unless the selector has refused it in that very frame. The audio then pauses for `max_skew` and two frames, plus any that a late call read ahead, and may skip or repeat. The journal says by how much.
 - If the far end's numbers jump, but still fit the delay memory, the audio follows the numbers and nothing is recorded. Skipped numbers are played as silence, and of two frames with one number, each link keeps the first that it gets.
 - A test starts only while the active link is healthy and lacks no frame, and is abandoned when that stops being so. If the standby has failed, the active link may also be waiting or degraded.
 - A standby that failed its test is tested again every second.

@@ -15,7 +15,9 @@ fn Driver.realign_if_needed(edit self) {
 
   claim records_true_slip(old self, self) and not has_recorded_switch()
   claim if has_realigned() {
-    (old self).has_run_dry() and @phase == :filling(@settings.max_skew + 1) and is_empty(@memory)
+    (old self).has_run_dry()
+      and is_empty(@memory)
+      and any link: Link { @phase == :filling(@settings.max_skew + 1 + @ahead(link)) }
   } else {
     identical(self, old self)
   }
@@ -23,8 +25,8 @@ fn Driver.realign_if_needed(edit self) {
   if not @has_run_dry() { return }
   for link in [@active, @standby()] {
     if @position(link) is some(position) and @should_realign_to(link) {
-      @record(:realigned(link, @memory.lead_of(position +% 1)))
-      @lock_to(position)
+      @record(:realigned(link, @memory.lead_of(position +% u16(@ahead(link) + 1))))
+      @lock_to(position, @ahead(link))
       return
     }
   }

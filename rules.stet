@@ -16,7 +16,7 @@ spec fn lacks_no_frame(driver: Driver, link: Link) -> Bool {
     and not stream.is_quiet()
     and (stream.position() is some(position)
       and driver.memory.has_room_for(position)
-      and driver.memory.has_room_for(position +% u16.wrap(stream.ahead)))
+      and driver.memory.has_room_for(position +% u16(stream.ahead)))
     and (stream.newest is some(newest)
       and (newest == driver.memory.due -% 1 or driver.memory.has_all_until(link, newest)))
 }
@@ -80,16 +80,15 @@ spec fn has_no_link_left(before: Driver, after: Driver) -> Bool {
 }
 
 // A realignment is to a link that's delivering out of range, and its entry in the journal says how
-// far the numbers jump. A link whose frames fit the memory would give a slip from 1 to its depth,
-// less the frames that it's ahead by.
+// far the numbers jump. A link whose frames fit the memory would give a slip of more than it's
+// ahead by, and no more than the memory's depth.
 spec fn records_true_slip(before: Driver, after: Driver) -> Bool {
   every Journal.record(entry) returned _ {
     if entry.event is :realigned(link, slip) {
       after.has_alarm(link, :out_of_range)
         and not after.has_alarm(link, :no_signal)
         and after.position(link) is not none
-        and -32_768 <= slip < 32_768
-        and (slip <= 0 or slip + after.streams[Int(link)].ahead > delay_memory.depth)
+        and (-32_768 <= slip <= after.ahead(link) or delay_memory.depth < slip < 32_768)
         and next_to_play(after) == some(before.memory.due +% u16.wrap(slip))
     }
   }

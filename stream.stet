@@ -8,12 +8,15 @@ must only panic explicitly
 // A link has stopped once it has been quiet for this many ticks, which is 2 ms.
 const longest_quiet = 16
 
+// A number of frames that a card's queue held before another.
+pub type Ahead = Int where 0 <= it < hardware.queue_size
+
 pub type Stream {
   pub readonly newest: FrameNumber? = none,
   expected: FrameNumber? = none,
 
   // How far past its position the link has got, because the driver was called late.
-  pub readonly ahead: Size = 0,
+  pub readonly ahead: Ahead = 0,
 
   // How many frames have come since the ticks were last noted, and the last that was in sequence.
   arrivals: Size = 0,
@@ -31,8 +34,8 @@ pub fn Stream.new() -> Stream { Stream {} }
 pub fn Stream.note_frame(edit self, number: FrameNumber) {
   if @newest == some(number -% 1) {
     // Each frame before it in the card's queue took a tick, which the driver has yet to make up.
-    @expected = number -% u16.wrap(@arrivals)
-    @ahead = @arrivals
+    @ahead = min(@arrivals, hardware.queue_size - 1)
+    @expected = number -% u16(@ahead)
     @delivered = number
   }
 

@@ -134,7 +134,10 @@ pub fn Driver.service(edit self) -> Played uses hardware.Cards, hardware.Selecto
 
   // A pause counts down to the frame that it was waiting for, and nothing else causes one.
   claim (result is :nothing) == (old @phase is not :playing or has_realigned())
-  claim if has_realigned() { @phase == :filling(@settings.max_skew) }
+  claim if has_realigned() {
+    any link: Link { @phase == :filling(@settings.max_skew + @ahead(link)) }
+  }
+
   claim if old @phase is :filling(left) {
     @phase == (if left == 0 { :playing } else { :filling(left - 1) })
       and next_to_play(self) == next_to_play(old self)
@@ -246,6 +249,8 @@ fn Driver.record(self, event: Event) { Journal.record(Entry { at: @now, event })
 
 fn Driver.position(self, link: Link) -> FrameNumber? { @streams[Int(link)].position() }
 
+fn Driver.ahead(self, link: Link) -> stream.Ahead { @streams[Int(link)].ahead }
+
 // Whether a link is delivering frames that fit in the delay memory.
 fn Driver.is_in_step(self, link: Link) -> Bool {
   not @has_alarm(link, :no_signal) and @position(link) is not none and not @is_out_of_range(link)
@@ -305,8 +310,7 @@ fn Driver.collect_frames(edit self, link: Link) -> Ticks {
 // several at once, and the first and the last both have to fit.
 fn Driver.is_out_of_range(self, link: Link) -> Bool {
   first = @position(link) else return false
-  last = first +% u16.wrap(@streams[Int(link)].ahead)
-  not @memory.has_room_for(first) or not @memory.has_room_for(last)
+  not @memory.has_room_for(first) or not @memory.has_room_for(first +% u16(@ahead(link)))
 }
 
 // Reads a card's registers, and raises or clears its link's alarms.
@@ -356,14 +360,16 @@ fn Driver.record_changes(self, link: Link, before: Monitor) {
 }
 
 fn Driver.search(edit self) {
-  if (@position(@active) else @position(@active.other())) is some(position) { @lock_to(position) }
+  link = if @position(@active) is none { @standby() } else { @active }
+  if @position(link) is some(position) { @lock_to(position, @ahead(link)) }
 }
 
-// Starts afresh with the frame after `position`, which will be played once it has waited its time.
-fn Driver.lock_to(edit self, position: FrameNumber) {
+// Takes the timing from a link's position, and starts afresh with the next frame to arrive. The
+// pause also has to cover those that the link is ahead by, since they've been read already.
+fn Driver.lock_to(edit self, position: FrameNumber, ahead: stream.Ahead) {
   wait = @settings.max_skew + 1
   @memory = DelayMemory(position -% u16(wait))
-  @phase = :filling(wait)
+  @phase = :filling(wait + ahead)
 }
 
 fn Driver.play(edit self) -> Played {

@@ -10,6 +10,8 @@ pub type Audit {
   recorded_link: Link,
   next_number: FrameNumber? = none,
   pause_left: Int = 0,
+  extra_pause: Int = 0,             // How much longer this pause may be, because of a late call.
+  most_late: Int = 0,               // In ticks, of any call so far.
   trusted_from: [Int; 2] = [0, 0],  // The earliest time that each link may be healthy.
   pub alarms: [Int; 2] = [0, 0],    // How many have been raised on each link.
   pub misses: Int = 0,              // Frames that the active link turned out to lack.
@@ -22,6 +24,7 @@ pub fn Audit.service(edit self, edit rig: Rig) -> Played {
   before = rig.simulator.selected
   was_aligned = rig.driver.is_aligned()
   played = rig.service()
+  @most_late = max(@most_late, rig.calls_owed)
   after = rig.simulator.selected
   if was_aligned or after != before { expect played is :frame(_) }
   if after != before and rig.driver.health(before) is not :failed {
@@ -50,6 +53,7 @@ fn Audit.read_journal(edit self, edit rig: Rig) {
         expect rig.driver.health(rig.driver.standby()) is :failed or rig.simulator.is_selector_stuck
         @next_number = @next_number.map(number => number +% u16.wrap(slip))
         @pause_left = rig.settings.max_skew + 2
+        @extra_pause = @most_late
       }
       :alarm_raised(link, _) => @alarms[Int(link)] += 1
       else => {}
@@ -64,8 +68,11 @@ fn Audit.check_order(edit self, played: Played) {
     :frame(number) | :lost(number) => {
       expect @pause_left == 0 and (@next_number is none or @next_number == number)
       @next_number = number +% 1
+      @extra_pause = 0
     }
-    :nothing => if @pause_left > 0 { @pause_left -= 1 } else { expect @next_number is none }
+    :nothing if @pause_left > 0 => @pause_left -= 1
+    :nothing if @extra_pause > 0 => @extra_pause -= 1
+    :nothing => expect @next_number is none
   }
 }
 

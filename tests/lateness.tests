@@ -130,4 +130,5 @@ test "no frame is lost after the pause, if the driver realigns while it's late" 
   rig.run_in_bursts(80, 16)
   expect rig.events().any(event => event is :realigned(_, _))
   for _ in 0..200 { expect rig.step() is not :lost(_) }
+  expect rig.listener.silent == 64 + 2 + 15 and rig.latency() == 10 + 65
 }
