@@ -1,10 +1,14 @@
 # Notes
 
 ## Open questions
+- **Should the calls stay on a card that failed its test?** They go to it if the other link fails, and leave only when that link is aligned or this one lacks a frame. So if the other comes back out of range, or too noisy to be aligned, the operators may hear a faulty card for good, and it can't be tested again while it has the calls. Leaving it would cost a slip or some lost frames, and it may only have been losing probes.
+- **Should the driver realign to get its standby back?** It doesn't, since the audio would slip. A jump in the numbering, or calls that are never made up, can leave one link out of range although the skew is within `max_skew`. There's then an alarm but no standby, and a cut is heard as a pause. An operator's only cure is a new driver.
+- **Should a link that keeps dropping out briefly raise an alarm?** It doesn't, if each gap is under 2 ms and its card counts no errors, even though it may lose most of its frames. It's then called healthy, but isn't aligned. Late calls can hide a gap of up to 4 ms in the same way.
+- **Should a new driver test the standby at once?** It waits for `test_interval`, and remembers no earlier verdict, so until then the calls can go to a card that's known to be faulty. Call `request_test` once the links are aligned to rule that out.
 - **What's the hardware?** SPEC.md names no line standard or card. The package takes an E1's shape, 32 one-byte samples every 125 µs, with a 16-bit number on each frame. Both links and the driver run on one clock, and only the audio toward the operators is switched.
 - **Is there a request that isn't routine?** SPEC.md says "never", so there's no forced switch.
 - **May a repaired link be used before its wait is over?** It is, if the other link has failed or lacks a frame, since the alternative is silence. It gives the calls back as soon as the other link is healthy and aligned.
-- **Are routine tests worth their risk?** The standby misses 8 frames (1 ms) in a test, or 24 if its probes don't return, and up to 15 more if `service` is called late. If the active link fails just then, those that it hadn't yet delivered are lost, which mostly matters if the standby is the faster link. Tests are hourly by default, and can be turned off.
+- **Are routine tests worth their risk?** The standby misses 8 frames (1 ms) in a test, or 24 if its probes don't return, and up to 15 more if `service` is called late. If the active link fails or damages a frame just then, those that it hadn't yet delivered are lost, which mostly matters if the standby is the faster link. Tests are hourly by default, and can be turned off. Nothing stops them from running back to back, which keeps the standby from being aligned, and can fail it for having no frames.
 - **Should a small jump in the far end's numbers be reported?** It isn't, if the frames still fit the delay memory, since by its numbers it looks like a change of delay. A jump back then drops as many frames, with no sign from `service` or the journal.
 - **Where does the loopback turn around?** At the card. The cable is checked by the live frames that the standby receives the rest of the time.
 
@@ -19,14 +23,16 @@
 ## Other rules
 - A link fails for no signal, 2 ms without frames in sequence, a delay that's out of range, a failed test or severe errors.
 - A link stops being aligned as soon as one tick brings it no frame in sequence, before any alarm.
-- Calling `service` late isn't held against a link. While it's late, and one link is missing frames, `skew()` may be off by up to 15.
-- An error alarm lasts until a whole window has had fewer than half the errors that raise it. Every alarm clears 10 ms after its fault has gone.
+- Calling `service` up to 16 ticks late isn't held against a link. Any later, and the frames that the cards drop count as errors on both. While it's late, and one link is missing frames, `skew()` may be off by up to 15.
+- After calls that are never made up, the driver takes up to 15 more ticks to notice that neither link is delivering.
+- Errors are counted in fixed windows, so a burst that straddles two is split between them. An error alarm lasts until a whole window has had fewer than half the errors that raise it. Every alarm clears 10 ms after its fault has gone.
 - A new driver trusts both links until it sees a fault. It remembers no wait or test from an earlier one.
 - The calls don't go back to a link just because it has been repaired.
 - A link that has stopped keeps the calls until its stored frames run out, which takes at most 32 ms. One that's still delivering, but isn't healthy, is left as soon as the other is healthy and aligned.
 - If both links have failed, each frame is played from whichever has it. A frame that can't be played becomes A-law silence.
 - The timing comes from the first link to deliver, or the selected one if both do, and `max_skew` is measured from that link's delay at the time. A link that's out of range stays failed until its delay changes, the driver realigns or a new driver starts.
 - The driver realigns only when each link that it can select has failed and run out of frames, and one is delivering out of range. A link has run out if it lacks the frame that's due, and the standby can be selected unless the selector has refused it in that very frame. The audio then pauses for `max_skew` and two frames, plus any that a late call read ahead, and may skip or repeat. The journal says by how much.
+- A link that's in range but has severe errors or a failed test is given up for a clean one that's out of range, once it lacks a frame. If the selector turns out to be stuck, the driver goes back, and tries again a second later.
 - If the far end's numbers jump, but still fit the delay memory, the audio follows the numbers and nothing is recorded. Skipped numbers are played as silence, and of two frames with one number, each link keeps the first that it gets.
 - A test starts only while the active link is healthy and lacks no frame, and is abandoned when that stops being so. If the standby has failed, the active link may also be waiting or degraded.
 - A standby that failed its test is tested again every second.
