@@ -1,0 +1,59 @@
+// The calls are on a card that failed its test, because the other link was cut.
+
+import ../journal { Event }
+import ../simulator { Route }
+import ./rig { Listener, Rig }
+
+fn calls_on_faulty_b() -> Rig {
+  var rig = Rig(8, 48)
+  rig.run(600)
+  rig.simulator.route(:b).stuck_bits = 4
+  rig.request_test(:b)
+  rig.run(200)
+  rig.simulator.route(:a).cable = :cut
+  rig.run(1000)
+  expect rig.events().has(:test_failed(:b)) and rig.driver.active is :b
+  rig
+}
+
+// Runs for this many frames, and returns how many of them were part of a pause.
+fn paused_in(edit rig: Rig, frames: Int) -> Int {
+  var paused = 0
+  for _ in 0..frames {
+    if rig.step() is :nothing { paused += 1 }
+  }
+
+  paused
+}
+
+fn realignments(rig: Rig) -> List<Event> {
+  rig.logbook.entries.map(entry => entry.event).filter(event => event is :realigned(_, _))
+}
+
+test "the calls leave a faulty card for a link that comes back out of range" {
+  var rig = calls_on_faulty_b()
+  rig.simulator.route(:a) = Route { delay: 108 }
+  expect paused_in(edit rig, 200) == 66
+  expect realignments(rig) == [:realigned(:a, -34)]
+  expect rig.switches() == [(:a, :alarm(:failed_test))]
+  rig.listener = Listener {}
+  rig.run(80_000)
+  expect rig.listener.is_flawless() and rig.listener.heard == 80_000
+}
+
+test "the calls leave a faulty card for a link that's too noisy to be aligned" {
+  var rig = calls_on_faulty_b()
+  rig.simulator.route(:a).cable = :noisy(49)
+  rig.run(200)
+  expect rig.driver.active is :a
+  rig.listener = Listener { last: rig.listener.last }
+  rig.run(80_000)
+  expect rig.listener.silent == 1600 and rig.listener.garbled == 0 and realignments(rig) == []
+}
+
+test "the calls stay on a faulty card while the other link is cut, mute or very noisy" {
+  var rig = calls_on_faulty_b()
+  rig.simulator.route(:a) = Route { delay: 108, cable: each(:cut, :mute, :noisy(1)) }
+  expect paused_in(edit rig, 10_000) == 0
+  expect realignments(rig) == [] and rig.switches() == []
+}
