@@ -28,6 +28,29 @@ spec fn may_test_standby(driver: Driver) -> Bool {
     and (health is :healthy or driver.health(driver.active.other()) is :failed)
 }
 
+// Whether the calls are on a card that failed its last test, while the other link is delivering and
+// has no alarm but for a few errors or its delay.
+spec fn must_leave_card(driver: Driver) -> Bool {
+  other = driver.active.other()
+  driver.last_tests[Int(driver.active)].verdict is :failed
+    and driver.position(other) is not none
+    and every alarm: Alarm {
+      alarm is :errors | :out_of_range or not driver.has_alarm(other, alarm)
+    }
+}
+
+// A standby that's in range lacks the frame, or the selector refused it in this call. One that's
+// out of range hasn't yet run out of frames, or the selector refused it less than a second ago.
+spec fn cannot_leave_yet(before: Driver, after: Driver) -> Bool {
+  standby = before.active.other()
+  if after.is_out_of_range(standby) {
+    has_frame_in_time(before.memory, standby)
+      or (after.is_selector_stuck and before.now - after.refused_at < hardware.frames_per_second)
+  } else {
+    not has_frame_in_time(before.memory, standby) or Selector.select(standby) returned :stuck
+  }
+}
+
 // `active` changes exactly when the selector does, and each change is in the journal.
 spec fn follows_selector(before: Driver, after: Driver) -> Bool {
   Selector.select.calls.size <= 1

@@ -169,6 +169,11 @@ pub fn Driver.service(edit self) -> Played uses hardware.Cards, hardware.Selecto
     @health(old @active) is :failed
   }
 
+  // They don't stay on a card that failed its test, if the other link can take them.
+  claim if old @phase is :playing and @active == old @active and must_leave_card(self) {
+    has_realigned() or cannot_leave_yet(old self, self)
+  }
+
   // A fault that the driver has found counts against its link in that same frame.
   claim every Cards.status(link) returned status { status.has_signal or @health(link) is :failed }
   claim reflects_faults(self, :a) and reflects_faults(self, :b)

@@ -75,3 +75,43 @@ test "once the selector works, the calls find the one sound link within about a 
   while not has_clear_audio(edit rig, burst) { expect rig.driver.now < deadline }
   expect rig.driver.active == sound
 }
+
+// Runs for this long, and expects that no second has more than two realignments.
+fn expect_few_pauses(edit rig: Rig, frames: Int, burst: Int) {
+  _ = rig.events()
+  rig.run_in_bursts(frames, burst)
+  pauses = rig.logbook.entries.filter(entry => entry.event is :realigned(_, _))
+  for i in 2..pauses.size {
+    expect pauses[i].at - pauses[i - 2].at >= hardware.frames_per_second
+  }
+}
+
+test "the calls leave a faulty card for any link that can take them, once the selector works" (
+  seed: u32,
+) {
+  set_time_limit(120s)
+  var rng = random.new(seed)
+  max_skew = [0, 64, 127, rng.below(128)][rng.below(4)]
+  burst = [1, 16, 1 + rng.below(16)][rng.below(3)]
+  var rig = Rig(320, 320, Settings { ..quick, max_skew, test_interval: none })
+  sound = Link.all[rng.below(2)]
+  rig.request_switch(sound)
+  rig.simulator.route(sound.other()).stuck_bits = u8(1 << rng.below(8))
+  rig.request_test(sound.other())
+  rig.run(100)
+
+  // The sound card's cable fails, or is only rerouted, and may come back with a few errors.
+  rig.simulator.route(sound).cable = failed_cables[rng.below(5)]
+  rig.run_in_bursts([0, 600, 600][rng.below(3)], burst)
+  cable = if rng.below(2) == 0 { Cable.sound } else { :noisy(u16(25 + rng.below(100))) }
+  rig.simulator.route(sound) = Route { delay: 320 + any_shift(edit rng, max_skew), cable }
+  is_stuck = rng.below(4) == 0
+  rig.simulator.is_selector_stuck = is_stuck
+  if is_stuck { expect_few_pauses(edit rig, 10_000, burst) }
+
+  rig.simulator.is_selector_stuck = false
+  expect_few_pauses(edit rig, if is_stuck { 8500 } else { 1500 }, burst)
+  rig.listener = Listener {}
+  rig.run_in_bursts(500, burst)
+  expect rig.driver.active == sound and rig.listener.garbled == 0 and rig.listener.heard >= 480
+}
