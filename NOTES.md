@@ -1,7 +1,6 @@
 # Notes
 
 ## Open questions
-- **Should the calls stay on a card that failed its test?** They go to it if the other link fails, and leave only when that link is aligned or this one lacks a frame. So if the other comes back out of range, or too noisy to be aligned, the operators may hear a faulty card for good, and it can't be tested again while it has the calls. Leaving it would cost a slip or some lost frames, and it may only have been losing probes.
 - **Should the driver realign to get its standby back?** It doesn't, since the audio would slip. A jump in the numbering, or calls that are never made up, can leave one link out of range although the skew is within `max_skew`. There's then an alarm but no standby, and a cut is heard as a pause. An operator's only cure is a new driver.
 - **Should a link that keeps dropping out briefly raise an alarm?** It doesn't, if each gap is under 2 ms and its card counts no errors, even though it may lose most of its frames. It's then called healthy, but isn't aligned. Late calls can hide a gap of up to 4 ms in the same way.
 - **Should a new driver test the standby at once?** It waits for `test_interval`, and remembers no earlier verdict, so until then the calls can go to a card that's known to be faulty. Call `request_test` once the links are aligned to rule that out.
@@ -19,6 +18,7 @@
 4. Operators don't hear silence while a working link has the frame, unless the selector is stuck.
 5. A repaired link isn't trusted until it has been free of alarms for the whole wait.
 6. Every switch is recorded, with its cause.
+7. The calls don't stay on a card that failed its last test while the other link is delivering, and has no alarm but "errors" or "delay out of range", unless the selector is stuck.
 
 ## Other rules
 - A link fails for no signal, 2 ms without frames in sequence, a delay that's out of range, a failed test or severe errors.
@@ -31,7 +31,8 @@
 - A link that has stopped keeps the calls until its stored frames run out, which takes at most 32 ms. One that's still delivering, but isn't healthy, is left as soon as the other is healthy and aligned.
 - If both links have failed, each frame is played from whichever has it. A frame that can't be played becomes A-law silence.
 - The timing comes from the first link to deliver, or the selected one if both do, and `max_skew` is measured from that link's delay at the time. A link that's out of range stays failed until its delay changes, the driver realigns or a new driver starts.
-- The driver realigns only when each link that it can select has failed and run out of frames, and one is delivering out of range. A link has run out if it lacks the frame that's due, and the standby can be selected unless the selector has refused it in that very frame. The audio then pauses for `max_skew` and two frames, plus any that a late call read ahead, and may skip or repeat. The journal says by how much.
+- The calls leave a faulty card (rule 7) at the first frame that the other link has, aligned or not, if that link is in range. If it's out of range, the driver first realigns to it, as soon as it lacks the frame that's due. That may put the faulty link out of range, which is then the switch's cause. A stuck selector costs at most two pauses a second.
+- Otherwise the driver realigns only when each link that it can select has failed and run out of frames, and one is delivering out of range. A link has run out if it lacks the frame that's due, and the standby can be selected unless the selector has refused it in that very frame. The audio then pauses for `max_skew` and two frames, plus any that a late call read ahead, and may skip or repeat. The journal says by how much.
 - A link that's in range but has severe errors or a failed test is given up for a clean one that's out of range, once it lacks a frame. If the selector turns out to be stuck, the driver goes back, and tries again a second later.
 - If the far end's numbers jump, but still fit the delay memory, the audio follows the numbers and nothing is recorded. Skipped numbers are played as silence, and of two frames with one number, each link keeps the first that it gets.
 - A test starts only while the active link is healthy and lacks no frame, and is abandoned when that stops being so. If the standby has failed, the active link may also be waiting or degraded.

@@ -1,6 +1,6 @@
 // Finds the frames again when the only ones on offer don't fit the delay memory, as after the far
 // end restarts its numbering, or when the surviving link is much slower than the one that failed.
-// The audio slips, so this is a last resort.
+// The audio slips, so this is a last resort, or else the way off a card that failed its test.
 
 part of trunks
 
@@ -15,21 +15,37 @@ fn Driver.realign_if_needed(edit self) {
 
   claim records_true_slip(old self, self) and not has_recorded_switch()
   claim if has_realigned() {
-    (old self).has_run_dry()
+    ((old self).has_run_dry() or realigns_to_leave_card(old self, self))
+      and old @phase is :playing
       and is_empty(@memory)
       and any link: Link { @phase == :filling(@settings.max_skew + 1 + @ahead(link)) }
   } else {
     identical(self, old self)
+      and (not (must_leave_card(self) and @is_standby_beyond_reach()) or @was_refused_lately())
   }
 
-  if not @has_run_dry() { return }
-  for link in [@active, @standby()] {
-    if @position(link) is some(position) and @should_realign_to(link) {
-      @record(:realigned(link, @memory.lead_of(position +% u16(@ahead(link) + 1))))
-      @lock_to(position, @ahead(link))
-      return
-    }
+  if @link_to_realign_to() is some(link) and @position(link) is some(position) {
+    @record(:realigned(link, @memory.lead_of(position +% u16(@ahead(link) + 1))))
+    @lock_to(position, @ahead(link))
   }
+}
+
+fn Driver.link_to_realign_to(self) -> Link? {
+  if @should_leave_card() and @is_standby_beyond_reach() and not @was_refused_lately() {
+    return @standby()
+  }
+
+  if not @has_run_dry() { return none }
+  for link in [@active, @standby()] {
+    if @should_realign_to(link) { return link }
+  }
+
+  none
+}
+
+// It has to have run out of frames too, or the audio could slip while the links are aligned.
+fn Driver.is_standby_beyond_reach(self) -> Bool {
+  @phase is :playing and @is_out_of_range(@standby()) and @is_spent(@standby())
 }
 
 // Whether each link that the selector can reach has failed, and lacks the frame that's due.

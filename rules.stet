@@ -44,8 +44,7 @@ spec fn must_leave_card(driver: Driver) -> Bool {
 spec fn cannot_leave_yet(before: Driver, after: Driver) -> Bool {
   standby = before.active.other()
   if after.is_out_of_range(standby) {
-    has_frame_in_time(before.memory, standby)
-      or (after.is_selector_stuck and before.now - after.refused_at < hardware.frames_per_second)
+    has_frame_in_time(before.memory, standby) or is_refusal_recent(before, after)
   } else {
     not has_frame_in_time(before.memory, standby) or Selector.select(standby) returned :stuck
   }
@@ -100,6 +99,22 @@ spec fn has_no_link_left(before: Driver, after: Driver) -> Bool {
     (after.health(link) is :failed and not has_frame_in_time(before.memory, link))
       or (link != before.active and Selector.select(link) returned :stuck)
   }
+}
+
+// Whether the calls have to leave a faulty card, and any realignment is to the standby, which lacks
+// the frame that was due.
+spec fn realigns_to_leave_card(before: Driver, after: Driver) -> Bool {
+  must_leave_card(after)
+    and not has_frame_in_time(before.memory, before.active.other())
+    and not is_refusal_recent(before, after)
+    and every Journal.record(entry) returned _ {
+      if entry.event is :realigned(link, _) { link != before.active }
+    }
+}
+
+// Whether the selector refused its last switch, less than a second ago.
+spec fn is_refusal_recent(before: Driver, after: Driver) -> Bool {
+  after.is_selector_stuck and before.now - after.refused_at < hardware.frames_per_second
 }
 
 // A realignment is to a link that's delivering out of range, and its entry in the journal says how

@@ -32,6 +32,8 @@ pub fn Driver.request_test(edit self, link: Link) fails Refusal
 
 pub fn Driver.is_under_test(self, link: Link) -> Bool { @loopback is not none and link != @active }
 
+fn Driver.has_failed_test(self, link: Link) -> Bool { @last_tests[Int(link)].verdict is :failed }
+
 // A failed standby is no backup anyway, so testing it asks less of the active link.
 fn Driver.can_spare_standby(self) -> Bool {
   is_well_enough = match @health(@active) {

@@ -64,11 +64,21 @@ fn Driver.reason_to_switch(self) -> Cause? {
 
 // Whether to leave the active link although it has the frame that's due. A link that has stopped is
 // left only once its stored frames run out, since there's no going back for one that the standby
-// turns out to lack.
+// turns out to lack. A faulty card's frames aren't worth waiting for.
 fn Driver.should_move_early(self) -> Bool {
+  if @should_leave_card() { return not @is_out_of_range(@standby()) }
   is_better(@health(@standby()), @health(@active))
     and @is_in_step(@active)
     and @is_unbroken(@standby())
+}
+
+// Whether the calls are on a card that failed its test, and the standby is fit to take them. The
+// card may garble every frame, which is worse than a slip or a few errors.
+fn Driver.should_leave_card(self) -> Bool {
+  @has_failed_test(@active)
+    and Alarm.all.all(
+      alarm => alarm is :errors | :out_of_range or not @has_alarm(@standby(), alarm)
+    )
 }
 
 table is_better(standby: Health, active: Health) -> Bool {

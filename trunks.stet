@@ -128,8 +128,11 @@ pub fn Driver.service(edit self) -> Played uses hardware.Cards, hardware.Selecto
   // While the links are aligned, that frame is played whatever happens to them or to the selector.
   claim if (old self).is_aligned() { result == :frame(due) and not has_realigned() }
 
-  // A realignment is a last resort, and the journal gives its true slip.
-  claim not has_realigned() or (old @phase is :playing and has_no_link_left(old self, self))
+  // A realignment is a last resort, or the way off a faulty card. The journal gives its true slip.
+  claim not has_realigned()
+    or (old @phase is :playing
+      and (has_no_link_left(old self, self) or realigns_to_leave_card(old self, self)))
+
   claim records_true_slip(old self, self)
 
   // A pause counts down to the frame that it was waiting for, and nothing else causes one.
@@ -215,6 +218,7 @@ pub fn Driver.service(edit self) -> Played uses hardware.Cards, hardware.Selecto
   @judge_test()
   @supervise(:a)
   @supervise(:b)
+  first_link = @active
   if @reason_to_switch() is some(cause) { @switch_links(cause) }
 
   // If only the standby has the frame, a failed link has just been refused a switch.
@@ -222,9 +226,10 @@ pub fn Driver.service(edit self) -> Played uses hardware.Cards, hardware.Selecto
     @active == old @active and Selector.select(@standby()) returned :stuck
   }
 
-  @realign_if_needed()
+  // A switch always plays the frame that it was made for.
+  if @active == first_link { @realign_if_needed() }
   played = @play()
-  for edit stream in @streams { stream.end_frame() }
+  @end_frame()
   @continue_testing()
   @now += 1
   played
@@ -346,7 +351,7 @@ fn Driver.has_fault(self, link: Link, alarm: Alarm, status: CardStatus) -> Bool 
     :no_signal => not status.has_signal
     :no_frames => @streams[Int(link)].has_stopped()
     :out_of_range => @is_out_of_range(link)
-    :failed_test => @last_tests[Int(link)].verdict is :failed
+    :failed_test => @has_failed_test(link)
     :severe_errors => @meters[Int(link)].is_severe
     :errors => @meters[Int(link)].is_degraded
   }
@@ -408,10 +413,18 @@ fn Driver.play(edit self) -> Played {
     Selector.play(hardware.silence, hardware.silence)
   }
 
-  @memory.advance()
   if @phase is :filling(left) {
     @phase = if left == 0 { :playing } else { :filling(left - 1) }
   }
 
   played
+}
+
+// The memory and the streams move on together, so each link stays as it was judged.
+fn Driver.end_frame(edit self) {
+  claim @is_out_of_range(:a) == (old self).is_out_of_range(:a)
+  claim @is_out_of_range(:b) == (old self).is_out_of_range(:b)
+
+  @memory.advance()
+  for edit stream in @streams { stream.end_frame() }
 }
