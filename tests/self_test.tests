@@ -1,4 +1,5 @@
 import trunks { Settings }
+import ../journal { Event }
 import ./rig { Rig, quick }
 
 test "a sound standby passes its test in 1 ms, with no alarm and no break in the audio" {
@@ -135,4 +136,57 @@ test "a new driver ends a loopback that the last one left" {
   var next = Rig.start(rig.simulator)
   next.run(400)
   expect not next.simulator.is_looped(:b) and next.driver.is_aligned()
+}
+
+test "routine tests at the shortest interval raise no alarm, and let the links align in between" {
+  var rig = Rig(8, 48, Settings { test_interval: 1 })
+  rig.run(600)
+  var has_aligned = false, tests = 0
+  for _ in 0..8000 {
+    rig.run(1)
+    if rig.driver.is_aligned() { has_aligned = true }
+    for entry in replace(edit rig.logbook.entries, []) {
+      expect entry.event is :test_started(:b) | :test_passed(:b)
+      if entry.at >= 1000 and entry.event is :test_started(_) {
+        expect replace(edit has_aligned, false)
+        tests += 1
+      }
+    }
+  }
+
+  expect tests >= 8000 / 308 and rig.listener.is_flawless()
+}
+
+test "a request for a test every 9 frames raises no alarm" {
+  var rig = Rig(8, 48)
+  for _ in 0..900 {
+    rig.request_test(:b) catch _ {}
+    rig.run(9)
+  }
+
+  expect rig.events().all(event => event is :test_started(:b) | :test_passed(:b))
+}
+
+fn answer_to_test(edit rig: Rig) -> Text {
+  rig.request_test(:b) catch refusal { return "{refusal}" }
+  "granted"
+}
+
+test "a link isn't tested for 300 frames after its last test, however that ended" {
+  var rig = Rig(8, 48)
+  rig.run(600)
+  ending = each(Event.test_passed(:b), :test_failed(:b), :test_abandoned(:b))
+  if ending is :test_failed(_) { rig.simulator.route(:b).stuck_bits = 4 }
+  if ending is :test_abandoned(_) { rig.simulator.route(:a).delay += 1 }
+  rig.request_test(:b)
+  while rig.driver.is_under_test(:b) { rig.run(1) }
+  expect rig.events().has(ending)
+
+  frames_since = each(1, 100, 299, 300, 400)
+  rig.run(frames_since - 1)
+  expect answer_to_test(edit rig) == match frames_since {
+    1 if ending is :test_abandoned(_) => "the other link isn't fit to carry the calls alone"
+    1..=299 => "the link was tested too recently"
+    else => "granted"
+  }
 }
