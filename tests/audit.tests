@@ -13,6 +13,7 @@ pub type Audit {
   extra_pause: Int = 0,             // How much longer this pause may be, because of a late call.
   most_late: Int = 0,               // In ticks, of any call so far.
   trusted_from: [Int; 2] = [0, 0],  // The earliest time that each link may be healthy.
+  testable_from: [Int; 2] = [0, 0],  // The earliest time that each link's next test may start.
   pub alarms: [Int; 2] = [0, 0],    // How many have been raised on each link.
   pub misses: Int = 0,              // Frames that the active link turned out to lack.
 }
@@ -32,6 +33,7 @@ pub fn Audit.service(edit self, edit rig: Rig) -> Played {
   }
 
   if played is :lost(_) { @misses += 1 }
+  @check_tests(rig)
   @read_journal(edit rig)
   @check_order(played)
   for link in Link.all { @check_wait(rig, link) }
@@ -61,6 +63,18 @@ fn Audit.read_journal(edit self, edit rig: Rig) {
   }
 
   expect @recorded_link == rig.simulator.selected
+}
+
+fn Audit.check_tests(edit self, rig: Rig) {
+  for entry in rig.logbook.entries {
+    match entry.event {
+      :test_started(link) => expect entry.at >= @testable_from[Int(link)]
+      :test_passed(link) | :test_failed(link) | :test_abandoned(link) => {
+        @testable_from[Int(link)] = entry.at + 300
+      }
+      else => {}
+    }
+  }
 }
 
 fn Audit.check_order(edit self, played: Played) {

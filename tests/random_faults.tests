@@ -113,7 +113,8 @@ fn Run.do_anything(edit self) {
 
 test "on sound links, late calls and requests raise no alarm and can't be heard" (seed: u32) {
   set_time_limit(120s)
-  var run = Run(seed, Settings { ..quick, test_interval: 300 })
+  test_interval = [300, 1, 1 + Int(seed) / 3 % 600][seed % 3]
+  var run = Run(seed, Settings { ..quick, test_interval })
   for _ in 0..2 {
     for _ in 0..10 {
       link = run.any_link()
