@@ -88,6 +88,23 @@ spec fn is_looped(before: Driver, link: Link) -> Bool {
     or (before.is_under_test(link) and Cards.end_loopback(link) never called)
 }
 
+// The end of each loopback is noted, and the link's next one doesn't start too soon after it.
+spec fn spaces_tests(before: Driver, after: Driver) -> Bool {
+  every link: Link {
+    after.test_ends[Int(link)]
+        == (if Cards.end_loopback(link) called {
+          some(before.now)
+        } else {
+          before.test_ends[Int(link)]
+        })
+      and (Cards.start_loopback(link) never called or not is_too_soon(after, link, before.now))
+  }
+}
+
+spec fn is_too_soon(driver: Driver, link: Link, now: Int) -> Bool {
+  driver.test_ends[Int(link)] is some(end) and now < end + 300
+}
+
 spec fn has_realigned() -> Bool {
   any Journal.record(entry) returned _ { entry.event is :realigned(_, _) }
 }

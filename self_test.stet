@@ -6,6 +6,10 @@ part of trunks
 // A link that failed its test is tried again this often, so that its repair is noticed.
 const retest_interval = hardware.frames_per_second
 
+// A link gets this many frames between one test and the next, which is enough to fill the delay
+// memory and be aligned again.
+const rest_time = 300
+
 // Starts a loopback test of a link at an operator's request. The verdict goes in the journal. Call
 // it between calls of `service`.
 pub fn Driver.request_test(edit self, link: Link) fails Refusal
@@ -14,16 +18,18 @@ pub fn Driver.request_test(edit self, link: Link) fails Refusal
   claim before Cards.send_probe(probed, _) { is_looped(old self, probed) }
   claim if succeeds { @is_under_test(link) and may_test_standby(old self) }
   claim if fails and link != @active and may_test_standby(old self) {
-    (old self).is_under_test(link) or has_lost_signal(@active)
+    (old self).is_under_test(link) or has_lost_signal(@active) or is_too_soon(old self, link, @now)
   }
 
   claim keeps_frames(old @memory, @memory) and stores_only_arrivals(old @memory, @memory)
   claim @phase == old @phase and identical(@monitors, old @monitors) and @settings == old @settings
   claim @active == old @active and not has_recorded_switch() and follows_loopbacks(old self, self)
+  claim spaces_tests(old self, self) and @now == old @now
 
   if link == @active { fail :carries_calls }
   if @is_under_test(link) { fail :under_test }
   if not @can_spare_standby() or not Cards.status(@active).has_signal { fail :standby_needed }
+  if @is_resting(link) { fail :tested_recently }
 
   // If the driver is behind, the card's queue may have no room for the first probe's echo.
   _ = @collect_frames(link)
@@ -45,6 +51,10 @@ fn Driver.can_spare_standby(self) -> Bool {
   is_well_enough and @is_up_to_date(@active)
 }
 
+fn Driver.is_resting(self, link: Link) -> Bool {
+  @test_ends[Int(link)] is some(end) and @now - end < rest_time
+}
+
 fn Driver.is_test_due(self) -> Bool {
   last = @last_tests[Int(@standby())]
   if last.verdict is :failed { return @now - last.at >= retest_interval }
@@ -64,7 +74,7 @@ fn Driver.continue_testing(edit self) {
   claim follows_loopbacks(old self, self)
 
   if @loopback is none {
-    if @is_test_due() and @can_spare_standby() { @start_test() }
+    if @is_test_due() and not @is_resting(@standby()) and @can_spare_standby() { @start_test() }
   } else if @can_spare_standby() {
     @send_probe()
   } else {
@@ -98,5 +108,6 @@ fn Driver.end_loopback(edit self) {
   link = @standby()
   Cards.end_loopback(link)
   @loopback = none
+  @test_ends[Int(link)] = @now
   @streams[Int(link)].note_gap()
 }

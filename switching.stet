@@ -33,6 +33,7 @@ pub fn Driver.request_switch(edit self, to: Link) fails Refusal
   claim Cards.start_loopback never called and Cards.send_probe never called
   claim identical(@monitors, old @monitors) and @settings == old @settings
   claim follows_selector(old self, self) and follows_loopbacks(old self, self)
+  claim spaces_tests(old self, self) and @now == old @now
 
   if to == @active { return }
 

@@ -56,6 +56,7 @@ pub table Refusal | label: Str {
   under_test      | "the link is being tested"
   carries_calls   | "the link is carrying the calls"
   standby_needed  | "the other link isn't fit to carry the calls alone"
+  tested_recently | "the link was tested too recently"
 }
 
 pub Refusal is Shown {
@@ -80,7 +81,8 @@ pub unique type Driver {
   monitors: [Monitor; 2] = [Monitor(), Monitor()],
   loopback: Loopback? = none,  // A test is always of the standby.
   last_tests: [LastTest; 2] = [LastTest {}; 2],
-  pub readonly now: Size = 0,  // In frames since the driver started.
+  test_ends: [Size?; 2] = [none; 2],  // When each link last left loopback, with a verdict or not.
+  pub readonly now: Size = 0,         // In frames since the driver started.
 }
 
 // Takes over the hardware, and leaves the calls on whichever link the selector has.
@@ -188,8 +190,9 @@ pub fn Driver.service(edit self) -> Played uses hardware.Cards, hardware.Selecto
     @health(old @active) is :failed or not has_frame_in_time(old @memory, old @active)
   }
 
-  // A test only starts or goes on while the calls can do without the standby.
+  // A test only starts or goes on while the calls can do without the standby, and not too often.
   claim if @is_under_test(@standby()) { may_test_standby(self) }
+  claim spaces_tests(old self, self) and @now == old @now + 1
 
   // The calls and a loopback never meet.
   claim before Cards.start_loopback(link) {

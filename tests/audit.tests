@@ -10,12 +10,12 @@ pub type Audit {
   recorded_link: Link,
   next_number: FrameNumber? = none,
   pause_left: Int = 0,
-  extra_pause: Int = 0,             // How much longer this pause may be, because of a late call.
-  most_late: Int = 0,               // In ticks, of any call so far.
-  trusted_from: [Int; 2] = [0, 0],  // The earliest time that each link may be healthy.
+  extra_pause: Int = 0,              // How much longer this pause may be, because of a late call.
+  most_late: Int = 0,                // In ticks, of any call so far.
+  trusted_from: [Int; 2] = [0, 0],   // The earliest time that each link may be healthy.
   testable_from: [Int; 2] = [0, 0],  // The earliest time that each link's next test may start.
-  pub alarms: [Int; 2] = [0, 0],    // How many have been raised on each link.
-  pub misses: Int = 0,              // Frames that the active link turned out to lack.
+  pub alarms: [Int; 2] = [0, 0],     // How many have been raised on each link.
+  pub misses: Int = 0,               // Frames that the active link turned out to lack.
 }
 
 // Make a new one for each driver.
