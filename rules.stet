@@ -101,6 +101,16 @@ spec fn spaces_tests(before: Driver, after: Driver) -> Bool {
   }
 }
 
+spec fn leaves_standby_untested(driver: Driver, now: Int) -> Bool {
+  standby = driver.active.other()
+  driver.settings.test_interval is not none
+    and driver.last_tests[Int(standby)].verdict is none
+    and driver.last_tests[Int(driver.active)].verdict is none
+    and may_test_standby(driver)
+    and not is_too_soon(driver, standby, now)
+    and not driver.is_under_test(standby)
+}
+
 spec fn is_too_soon(driver: Driver, link: Link, now: Int) -> Bool {
   driver.test_ends[Int(link)] is some(end) and now < end + 300
 }

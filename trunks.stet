@@ -194,6 +194,9 @@ pub fn Driver.service(edit self) -> Played uses hardware.Cards, hardware.Selecto
   claim if @is_under_test(@standby()) { may_test_standby(self) }
   claim spaces_tests(old self, self) and @now == old @now + 1
 
+  // Until the driver has its first verdict, the standby is tested as soon as that allows.
+  claim not leaves_standby_untested(self, old @now)
+
   // The calls and a loopback never meet.
   claim before Cards.start_loopback(link) {
     (link == old @active) == (Selector.select returned :latched)
