@@ -58,7 +58,11 @@ fn Driver.is_resting(self, link: Link) -> Bool {
 fn Driver.is_test_due(self) -> Bool {
   last = @last_tests[Int(@standby())]
   if last.verdict is :failed { return @now - last.at >= retest_interval }
-  @settings.test_interval is some(interval) and @now - last.at >= interval
+  interval = @settings.test_interval else return false
+
+  // A new driver doesn't know what an earlier one found.
+  is_first = last.verdict is none and @last_tests[Int(@active)].verdict is none
+  is_first or @now - last.at >= interval
 }
 
 fn Driver.start_test(edit self) {

@@ -35,8 +35,8 @@ pub data Settings {
   restore_wait: Size = 5 * 60 * hardware.frames_per_second,
   error_limits: ErrorLimits = ErrorLimits {},
 
-  // How long after a link's last loopback test it gets another, if it's the standby. With none,
-  // it's only tested on request, or after it has failed a test.
+  // How long after a link's last loopback test it gets another, if it's the standby. The driver's
+  // first is due at once. With none, a link is only tested on request, or after failing a test.
   test_interval: Positive? = 60 * 60 * hardware.frames_per_second,
 }
 

@@ -35,9 +35,9 @@ fn main() -> u8 {
   switches = logbook.entries.count(entry => entry.event is :switched(_))
   tests = logbook.entries.count(entry => entry.event is :test_passed(_))
   trusted = logbook.entries.filter(entry => entry.event is :trusted(_))
-  Console.print("{total} frames in {elapsed}: {wrong} wrong, {switches} switches, {tests} test")
+  Console.print("{total} frames in {elapsed}: {wrong} wrong, {switches} switches, {tests} tests")
 
   // Each cable is repaired in the second minute of its ten, and then waits for five.
   has_waited = trusted.size == 6 and trusted.all(entry => entry.at / minute % 10 == 7)
-  if wrong == 0 and switches == 6 and tests == 1 and has_waited { 0 } else { 1 }
+  if wrong == 0 and switches == 6 and tests == 2 and has_waited { 0 } else { 1 }
 }

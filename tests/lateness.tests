@@ -121,7 +121,7 @@ test "a late first call loses no frame, and leaves the slower link all of its ro
   rig.fall_behind(each(2, 16))
   rig.catch_up()
   for _ in 0..200 { expect rig.step() is not :lost(_) }
-  expect rig.events() == [] and rig.driver.is_aligned()
+  expect rig.events() == [:test_started(:b), :test_passed(:b)] and rig.driver.is_aligned()
 }
 
 test "no frame is lost after the pause, if the driver realigns while it's late" {

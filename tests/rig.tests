@@ -66,10 +66,11 @@ pub fn Rig.start(take simulator: Simulator, settings: Settings = Settings {}) ->
   Rig { simulator, driver, settings, sent }
 }
 
-// Starts a driver, and runs it until it's playing.
+// Starts a driver, and runs it until it's playing. Its first test is left out of the journal.
 pub fn Rig.new(delay_a: Delay, delay_b: Delay, settings: Settings = Settings {}) -> Rig {
   var rig = Rig.start(Simulator(delay_a, delay_b), settings)
   rig.run(400)
+  rig.logbook.entries.retain(entry => entry.event is not :test_started(:b) | :test_passed(:b))
   rig
 }
 
