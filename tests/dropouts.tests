@@ -1,5 +1,6 @@
 // A link that drops out too briefly to be failed for that, and whose card counts no errors.
 
+import random
 import trunks { ErrorLimits, Settings }
 import ../hardware { Link }
 import ../journal { Alarm }
@@ -85,4 +86,131 @@ test "a late call isn't held against a link under test, even if the other brings
   rig.simulator.route(:b).delay -= each(0, 10)
   rig.run_in_bursts(200, each(1, 16))
   expect alarms_on(rig, :b) == []
+}
+
+// Counts one link's errors from what the simulator does in each tick.
+type Tally {
+  errors: Int = 0,
+  in_a_row: Int = 2,
+
+  // Since its frames were last in sequence.
+  gap: Int = 0,
+  quiet: Int = 0,
+  is_alarming: Bool = false,
+  awaits_frame_after_test: Bool = false,
+}
+
+fn Tally.note_tick(edit self, rig: Rig, link: Link) {
+  @in_a_row = if gets_frame(rig, link) { @in_a_row + 1 } else { 0 }
+  if @in_a_row >= 2 {
+    self = Tally { errors: @errors + if @is_alarming { 0 } else { @gap } }
+    return
+  }
+
+  cable = rig.simulator.route(link).cable
+  is_looped = rig.simulator.is_looped(link)
+  @awaits_frame_after_test = is_looped or (@awaits_frame_after_test and @in_a_row == 0)
+
+  // A sound link looks exactly like this, if its test ended in a late call that's being made up.
+  is_in_doubt = @awaits_frame_after_test and not gets_frame(rig, link.other())
+  if cable is :noisy(_) { @errors += 1 }
+  if cable is :mute and not is_looped and not is_in_doubt { @gap += 1 }
+  if not is_looped { @quiet += 1 }
+  if cable is :cut or @quiet > 16 { @is_alarming = true }
+}
+
+fn gets_frame(rig: Rig, link: Link) -> Bool {
+  rig.simulator.route(link).cable is :sound and not rig.simulator.is_looped(link)
+}
+
+const run_length = 600
+
+// Draws what a cable does in each tick: gaps of up to `longest` ticks, with frames in between.
+fn any_history(edit rng: random.Rng, faults: [Cable], longest: Int) -> List<Cable> {
+  var history = List<Cable>()
+  while history.size < run_length {
+    history.grow_by(2 + rng.below([4, 30, 200][rng.below(3)]), :sound)
+    var fault = faults[rng.below(faults.size)]
+    for _ in 0..=rng.below(longest) {
+      history.push(fault)
+      if rng.below(6) == 0 { fault = faults[rng.below(faults.size)] }
+    }
+  }
+
+  history
+}
+
+// The window outlasts a run, so an alarm shows when the count reaches a limit.
+fn any_limits(edit rng: random.Rng) -> ErrorLimits {
+  ErrorLimits { degraded: 1 + rng.below(40), severe: 1 + rng.below(100) }
+}
+
+test "each missed frame is one error, unless it's in a loopback or a gap that raises an alarm" (
+  seed: u32,
+) {
+  var rng = random.new(seed)
+  limits = any_limits(edit rng)
+  var rig = Rig(48, rng.below(97), Settings { error_limits: limits })
+  histories = Link.all.map(_ => any_history(edit rng, [:mute, :mute, :mute, :noisy(0), :cut], 20))
+  var tallies = [Tally {}; 2]
+  for tick in 0..run_length {
+    if rng.below(30) == 0 {
+      rig.request_test(rig.driver.standby()) catch _ {}
+    }
+
+    for i, link in Link.all { rig.simulator.route(link).cable = histories[i][tick] }
+    for i, link in Link.all { tallies[i].note_tick(rig, link) }
+    rig.run(1)
+    for i, link in Link.all {
+      expect rig.driver.has_alarm(link, :errors) == (tallies[i].errors >= limits.degraded)
+      expect rig.driver.has_alarm(link, :severe_errors) == (tallies[i].errors >= limits.severe)
+    }
+  }
+}
+
+test "late calls never add an error, and hide none while the other link is sound" (seed: u32) {
+  var rng = random.new(seed)
+  limits = any_limits(edit rng)
+  var rig = Rig(48, rng.below(97), Settings { error_limits: limits })
+  var histories = Link.all.map(_ => any_history(edit rng, [:mute, :noisy(0)], 15))
+  is_one_sound = rng.below(2) == 0
+  if is_one_sound {
+    histories[rng.below(2)] = List.filled(run_length, Cable.sound)
+  }
+
+  var tallies = [Tally {}; 2]
+  for tick in 0..run_length {
+    for i, link in Link.all { rig.simulator.route(link).cable = histories[i][tick] }
+    for i, link in Link.all { tallies[i].note_tick(rig, link) }
+    rig.send()
+    if rig.calls_owed < 16 and rng.below(8) > 0 { continue }
+
+    for _ in 0..=rng.below(rig.calls_owed) { _ = rig.service() }
+    if rng.below(2) == 0 { rig.catch_up() }
+    for i, tally in tallies {
+      has_alarm = rig.driver.has_alarm(Link.all[i], :errors)
+      if has_alarm { expect tally.errors + tally.gap >= limits.degraded }
+      if is_one_sound { expect has_alarm == (tally.errors >= limits.degraded) }
+    }
+  }
+}
+
+test "a link that keeps dropping out raises an alarm, at any pace of calls" (seed: u32) {
+  var rng = random.new(seed)
+  var rig = Rig(48, rng.below(97))
+  link = Link.all[rng.below(2)]
+  gap = 1 + rng.below(32)
+  period = gap + 1 + rng.below(40)
+  phase = rng.below(period)
+  burst = [1, 16, 1 + rng.below(16)][rng.below(3)]
+  other = rng.below(3)
+  for tick in 0..20 * period + 32 {
+    cable = if (tick + phase) % period < gap { Cable.mute } else { :sound }
+    rig.simulator.route(link).cable = cable
+    rig.simulator.route(link.other()).cable = [cable, :sound, :cut][other]
+    rig.send()
+    if rig.calls_owed == burst { rig.catch_up() }
+  }
+
+  expect rig.driver.health(link) is :degraded | :failed
 }

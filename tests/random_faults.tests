@@ -2,7 +2,7 @@
 // panics if the calls ever meet a loopback.
 
 import random
-import trunks { Settings }
+import trunks { ErrorLimits, Settings }
 import ../hardware { FrameNumber, Link }
 import ../simulator { Cable, Route, Simulator }
 import ./audit { Audit }
@@ -130,6 +130,38 @@ test "on sound links, late calls and requests raise no alarm and can't be heard"
     run.wait(200)
     expect run.audit.alarms == [0, 0] and run.audit.misses == 0 and run.rig.listener.is_flawless()
     run.restart()
+  }
+}
+
+test "a sound link never gets an error from tests, jumps, late calls or the other link" (
+  seed: u32,
+) {
+  set_time_limit(120s)
+  var run = Run(seed, Settings {
+    restore_wait: 0,
+    error_limits: ErrorLimits { window: 20, degraded: 1 },
+    test_interval: 400,
+  })
+
+  sound = run.any_link()
+  other_route = copy run.rig.simulator.route(sound.other())
+  for _ in 0..40 {
+    match run.rng.below(6) {
+      0 => run.rig.simulator.next_number +%= u16.wrap(run.rng.below(41) - 20)
+      1 => run.disturb(sound.other())
+      2 => {
+        run.rig.request_switch(sound.other()) catch _ {}
+        run.rig.request_test(sound) catch _ {}
+        run.disturb(sound.other())
+      }
+      else => run.rig.simulator.route(sound.other()) = other_route
+    }
+
+    for _ in 0..run.rng.below([20, 600][run.rng.below(2)]) {
+      run.step()
+      expect not run.rig.driver.has_alarm(sound, :errors)
+        and not run.rig.driver.has_alarm(sound, :no_frames)
+    }
   }
 }
 
