@@ -3,7 +3,6 @@
 ## Open questions
 - **Should a new driver also test the other link, once that becomes the standby?** Only its first routine test is due at once, and the other link's is due `test_interval` after the start. So if a driver is restarted while the calls are on a faulty card, it trusts that card until then. An operator can move the calls, and then request a test.
 - **Should the driver realign to get its standby back?** It doesn't, since the audio would slip. A jump in the numbering, or calls that are never made up, can leave one link out of range although the skew is within `max_skew`. There's then an alarm but no standby, and a cut is heard as a pause. An operator's only cure is a new driver.
-- **Should a link that keeps dropping out briefly raise an alarm?** It doesn't, if each gap is under 2 ms and its card counts no errors, even though it may lose most of its frames. It's then called healthy, but isn't aligned. Late calls can hide a gap of up to 4 ms in the same way.
 - **What's the hardware?** SPEC.md names no line standard or card. The package takes an E1's shape, 32 one-byte samples every 125 µs, with a 16-bit number on each frame. Both links and the driver run on one clock, and only the audio toward the operators is switched.
 - **Is there a request that isn't routine?** SPEC.md says "never", so there's no forced switch.
 - **May a repaired link be used before its wait is over?** It is, if the other link has failed or lacks a frame, since the alternative is silence. It gives the calls back as soon as the other link is healthy and aligned.
@@ -18,12 +17,14 @@
 5. A repaired link isn't trusted until it has been free of alarms for the whole wait.
 6. Every switch is recorded, with its cause.
 7. The calls don't stay on a card that failed its last test while the other link is delivering, and has no alarm but "errors" or "delay out of range", unless the selector is stuck.
+8. A link that keeps dropping frames raises an alarm, and neither tests nor calls up to 16 ticks late raise one on a sound link.
 
 ## Other rules
 - A link fails for no signal, 2 ms without frames in sequence, a delay that's out of range, a failed test or severe errors.
 - A link stops being aligned as soon as one tick brings it no frame in sequence, before any alarm.
 - Calling `service` up to 16 ticks late isn't held against a link. Any later, and the frames that the cards drop count as errors on both. While it's late, and one link is missing frames, `skew()` may be off by up to 15.
 - After calls that are never made up, the driver takes up to 15 more ticks to notice that neither link is delivering.
+- Each tick that brings a link no frame is one error, added by the time its frames are in sequence again. A frame that the card counted isn't counted twice. Nothing is added for ticks in a loopback, a gap that raises "no signal" or "no frames", the wait for a new driver's first frames, or a jump in the numbers. A tick that could be a sound link's, in a late call, isn't counted either (rule 8), and README.md lists those.
 - Errors are counted in fixed windows, so a burst that straddles two is split between them. An error alarm lasts until a whole window has had fewer than half the errors that raise it. Every alarm clears 10 ms after its fault has gone.
 - A new driver trusts both links until it sees a fault. It remembers no wait or test from an earlier one, so its first routine test of the standby is due at once, and stays due until a test has passed or failed. With `test_interval` set to none, there's no routine test.
 - The calls don't go back to a link just because it has been repaired.

@@ -1,4 +1,4 @@
-// Turns a card's wrapping error counters into a verdict on its error rate.
+// Turns a card's wrapping error counters, and its link's gaps, into a verdict on its error rate.
 
 import ./hardware { CardStatus }
 
@@ -25,13 +25,17 @@ pub type ErrorMeter {
 // Errors that the card has already counted are left out, since nobody knows when they happened.
 pub fn ErrorMeter.new(status: CardStatus) -> ErrorMeter { ErrorMeter { last_status: status } }
 
-// Takes one frame's reading.
-pub fn ErrorMeter.update(edit self, status: CardStatus, limits: ErrorLimits) {
+// How many frames the card has counted since the last reading.
+pub fn ErrorMeter.newly_counted(self, status: CardStatus) -> Size {
   damaged = Int(status.crc_errors -% @last_status.crc_errors)
   overrun = Int(status.overruns -% @last_status.overruns)
+  damaged + overrun
+}
 
+// Takes one frame's reading, and any missed frames that the card didn't count.
+pub fn ErrorMeter.update(edit self, status: CardStatus, limits: ErrorLimits, missed: Size = 0) {
   // Counting past both limits would change no verdict.
-  @errors = min(@errors + damaged + overrun, max(limits.degraded, limits.severe))
+  @errors = min(@errors + @newly_counted(status) + missed, max(limits.degraded, limits.severe))
   @last_status = status
   @frames += 1
   if @errors >= limits.degraded { @is_degraded = true }

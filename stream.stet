@@ -8,8 +8,22 @@ must only panic explicitly
 // A link has stopped once it has been quiet for this many ticks, which is 2 ms.
 const longest_quiet = 16
 
+// A number of quiet ticks. They aren't counted past the call that finds the link stopped.
+pub type Quiet = Int where 0 <= it <= longest_quiet + hardware.queue_size
+
 // A number of frames that a card's queue held before another.
 pub type Ahead = Int where 0 <= it < hardware.queue_size
+
+// What came between one call of the driver and the next.
+pub data Intake {
+  frames: Size = 0,
+  has_sequence: Bool = false,  // Whether any of them followed the one before it.
+  skipped: u16 = 0,            // The numbers that they passed over.
+  empty_ticks: Ticks = 0,      // Outside a loopback.
+
+  // Whether the first frame after a loopback had a different number than the ticks called for.
+  is_off_clock: Bool = false,
+}
 
 pub type Stream {
   pub readonly newest: FrameNumber? = none,
@@ -18,13 +32,17 @@ pub type Stream {
   // How far past its position the link has got, because the driver was called late.
   pub readonly ahead: Ahead = 0,
 
-  // How many frames have come since the ticks were last noted, and the last that was in sequence.
+  // How many frames have come since the ticks were last noted, how many numbers they passed over,
+  // and the last that was in sequence.
   arrivals: Size = 0,
+  skipped: u16 = 0,
   delivered: FrameNumber? = none,
+  is_off_clock: Bool = false,
+  pub readonly intake: Intake = Intake {},  // Over the ticks that were last noted.
 
   // The frame for the last tick that was noted, whether or not it came.
   clock: FrameNumber? = none,
-  quiet_for: Size = 0,
+  pub readonly quiet_for: Quiet = 0,
 }
 
 pub fn Stream.new() -> Stream { Stream {} }
@@ -37,10 +55,20 @@ pub fn Stream.note_frame(edit self, number: FrameNumber) {
     @ahead = min(@arrivals, hardware.queue_size - 1)
     @expected = number -% u16(@ahead)
     @delivered = number
+  } else if @newest is some(newest) and i16.wrap(number -% newest) > 0 {
+    @skipped +%= number -% newest -% 1
+  } else if @newest is none and @next_number() is some(next) {
+    @is_off_clock = number != next
   }
 
   @newest = number
   @arrivals += 1
+}
+
+// The number that the next frame should have, given the ticks since the last one in sequence.
+fn Stream.next_number(self) -> FrameNumber? {
+  if @delivered is not none { return (try @expected) +% u16.wrap(@arrivals) }
+  if @has_stopped() { none } else { (try @clock) +% u16.wrap(@arrivals + 1) }
 }
 
 // Frames were missed, so the newest one no longer shows how far the link has got.
@@ -49,6 +77,14 @@ pub fn Stream.note_gap(edit self) { @newest = none }
 // Takes the time over which the frames that were just noted had to arrive. A link in loopback can't
 // deliver, so its quiet isn't held against it.
 pub fn Stream.note_ticks(edit self, ticks: Ticks, is_looped: Bool = false) {
+  @intake = Intake {
+    frames: @arrivals,
+    has_sequence: @delivered is not none,
+    skipped: @skipped,
+    empty_ticks: if is_looped { 0 } else { max(ticks - @arrivals, 0) },
+    is_off_clock: @is_off_clock,
+  }
+
   @clock = @clock.map(number => number +% u16(ticks))
   if @delivered.take() is some(last) {
     quiet = @ticks_since(last, ticks)
@@ -59,11 +95,13 @@ pub fn Stream.note_ticks(edit self, ticks: Ticks, is_looped: Bool = false) {
   }
 
   @arrivals = 0
+  @skipped = 0
+  @is_off_clock = false
 }
 
 // How many of a late call's ticks came after the link's last frame in sequence. Its number tells,
 // unless the numbers have jumped, so the answer is kept to the ticks that its frames didn't take.
-fn Stream.ticks_since(self, last: FrameNumber, ticks: Ticks) -> Size {
+fn Stream.ticks_since(self, last: FrameNumber, ticks: Ticks) -> Ticks {
   clock = @clock else return 0
   spare = ticks - (@ahead + 1)
   max(min(Int(i16.wrap(clock -% last)), spare), 0)

@@ -10,6 +10,7 @@ part realigning, rules, self_test, switching
 import ./backlog { Backlog, Ticks }
 import ./delay_memory { DelayMemory }
 import ./error_meter { ErrorMeter }
+import ./gap_counter { GapCounter }
 import ./hardware { CardStatus, Cards, FrameNumber, Link, Samples, Selector }
 import ./journal { Alarm, Cause, Entry, Event, Journal, Switch }
 import ./loopback { Loopback, Verdict }
@@ -77,6 +78,7 @@ pub unique type Driver {
   memory: DelayMemory = DelayMemory(0),
   streams: [Stream; 2] = [Stream(), Stream()],
   backlog: Backlog = Backlog(),
+  gaps: [GapCounter; 2] = [GapCounter(), GapCounter()],
   meters: [ErrorMeter; 2],
   monitors: [Monitor; 2] = [Monitor(), Monitor()],
   loopback: Loopback? = none,  // A test is always of the standby.
@@ -343,13 +345,22 @@ fn Driver.supervise(edit self, link: Link) {
   claim not has_recorded_switch() and not has_realigned()
 
   status = Cards.status(link)
-  @meters[Int(link)].update(status, @settings.error_limits)
+  @count_errors(link, status)
   var faults: monitor.Faults = [false; Alarm.all.size]
   for alarm in Alarm.all { faults[Int(alarm)] = @has_fault(link, alarm, status) }
 
   before = @monitors[Int(link)]
   @monitors[Int(link)].update(faults, @settings.restore_wait)
   @record_changes(link, before)
+}
+
+fn Driver.count_errors(edit self, link: Link, status: CardStatus) {
+  edit meter = @meters[Int(link)]
+  stream = @streams[Int(link)]
+  is_tick_in_doubt = stream.intake.frames == 0 and @streams[Int(link.other())].intake.frames == 0
+  counted = meter.newly_counted(status)
+  missed = @gaps[Int(link)].update(stream, counted, status.has_signal, is_tick_in_doubt)
+  meter.update(status, @settings.error_limits, missed)
 }
 
 fn Driver.has_fault(self, link: Link, alarm: Alarm, status: CardStatus) -> Bool {

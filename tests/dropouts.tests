@@ -88,6 +88,40 @@ test "a late call isn't held against a link under test, even if the other brings
   expect alarms_on(rig, :b) == []
 }
 
+test "a long outage adds no error, wherever it starts and ends among late calls" {
+  var rig = settled_rig(strict)
+  cable = each(Cable.cut, :mute)
+  is_on_both = each(false, true)
+  start = each(0..16)
+  for tick in 0..160 {
+    rig.simulator.route(:b).cable = if start <= tick < start + 100 { cable } else { :sound }
+    if is_on_both {
+      rig.simulator.route(:a).cable = rig.simulator.route(:b).cable
+    }
+
+    rig.send()
+    if rig.calls_owed == 16 { rig.catch_up() }
+  }
+
+  for link in Link.all { expect not alarms_on(rig, link).has(:errors) }
+}
+
+test "a jump forward doesn't turn the ticks that a loopback hid into errors" {
+  var rig = settled_rig(strict)
+  rig.request_test(:b)
+  rig.simulator.route(:a).cable = :cut
+
+  // The jump reaches B in the second late call, before the first one has been made up.
+  rig.fall_behind(16)
+  for _ in 0..8 { _ = rig.service() }
+  rig.fall_behind(4)
+  rig.simulator.route(:b).delay -= 12
+  rig.fall_behind(4)
+  rig.catch_up()
+  rig.run(100)
+  expect alarms_on(rig, :b) == []
+}
+
 // Counts one link's errors from what the simulator does in each tick.
 type Tally {
   errors: Int = 0,
@@ -190,7 +224,9 @@ test "late calls never add an error, and hide none while the other link is sound
     for i, tally in tallies {
       has_alarm = rig.driver.has_alarm(Link.all[i], :errors)
       if has_alarm { expect tally.errors + tally.gap >= limits.degraded }
-      if is_one_sound { expect has_alarm == (tally.errors >= limits.degraded) }
+      if is_one_sound and tally.in_a_row >= 2 {
+        expect has_alarm == (tally.errors >= limits.degraded)
+      }
     }
   }
 }
