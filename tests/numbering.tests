@@ -1,5 +1,7 @@
 // The far end's numbers jump, or a change of route makes it look so.
 
+import random
+import ../hardware { Link }
 import ./rig { Rig }
 
 fn settled_rig() -> Rig {
@@ -60,4 +62,32 @@ test "one stray number isn't a jump" {
   rig.simulator.route(:b).delay = 48
   rig.run(100)
   expect jumps(rig) == []
+}
+
+test "each link records just the far end's jumps back of 1 to 255, at any pace of calls" (
+  seed: u32,
+) {
+  var rng = random.new(seed)
+  var rig = Rig(48, rng.below(97)), sizes = List<Int>()
+  most_owed = [1, 16][rng.below(2)]
+  cut: Link? = if rng.below(3) == 0 { Link.all[rng.below(2)] } else { none }
+  if cut is some(link) { rig.simulator.route(link).cable = :cut }
+  for _ in 0..20 {
+    reach = [3, 20, 300, 32_000][rng.below(4)]
+    size = rng.below(2 * reach + 1) - reach
+    rig.simulator.next_number -%= u16.wrap(size)
+    if 1 <= size <= 255 { sizes.push(size) }
+    for _ in 0..2 + rng.below([4, 100][rng.below(2)]) {
+      rig.send()
+      if rig.calls_owed < most_owed and rng.below(8) > 0 { continue }
+      for _ in 0..=rng.below(rig.calls_owed) { _ = rig.service() }
+    }
+  }
+
+  rig.run(100)
+  for link in Link.all {
+    expected = sizes.map(size => "numbers on {link.label} went back by {size}")
+    recorded = jumps(rig).filter(line => line.starts_with("numbers on {link.label}"))
+    if cut == link { expect recorded == [] } else { expect recorded == expected }
+  }
 }
