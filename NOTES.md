@@ -6,7 +6,6 @@
 - **What's the hardware?** SPEC.md names no line standard or card. The package takes an E1's shape, 32 one-byte samples every 125 µs, with a 16-bit number on each frame. Both links and the driver run on one clock, and only the audio toward the operators is switched.
 - **Is there a request that isn't routine?** SPEC.md says "never", so there's no forced switch.
 - **May a repaired link be used before its wait is over?** It is, if the other link has failed or lacks a frame, since the alternative is silence. It gives the calls back as soon as the other link is healthy and aligned.
-- **Should a small jump in the far end's numbers be reported?** It isn't, if the frames still fit the delay memory, since by its numbers it looks like a change of delay. A jump back then drops as many frames, with no sign from `service` or the journal.
 - **Where does the loopback turn around?** At the card. The cable is checked by the live frames that the standby receives the rest of the time.
 
 ## Rules that must always hold
@@ -34,7 +33,8 @@
 - The calls leave a faulty card (rule 7) at the first frame that the other link has, aligned or not, if that link is in range. If it's out of range, the driver first realigns to it, as soon as it lacks the frame that's due. That may put the faulty link out of range, which is then the switch's cause. A stuck selector costs at most two pauses a second.
 - Otherwise the driver realigns only when each link that it can select has failed and run out of frames, and one is delivering out of range. A link has run out if it lacks the frame that's due, and the standby can be selected unless the selector has refused it in that very frame. The audio then pauses for `max_skew` and two frames, plus any that a late call read ahead, and may skip or repeat. The journal says by how much.
 - A link that's in range but has severe errors or a failed test is given up for a clean one that's out of range, once it lacks a frame. If the selector turns out to be stuck, the driver goes back, and tries again a second later.
-- If the far end's numbers jump, but still fit the delay memory, the audio follows the numbers and nothing is recorded. Skipped numbers are played as silence, and of two frames with one number, each link keeps the first that it gets.
+- If the far end's numbers jump, but still fit the delay memory, the audio follows the numbers. Skipped numbers are played as silence, and of two frames with one number, each link keeps the first that it gets.
+- When a delivering link's numbers go back by 1 to 255, and carry on in sequence, the journal records it once for that link. The size is measured from the number that should have come in that tick. A longer route that looks the same is recorded too, and a jump forward isn't.
 - A test starts only while the active link is healthy and lacks no frame, and is abandoned when that stops being so. If the standby has failed, the active link may also be waiting or degraded.
 - A link's test starts at least 300 frames after its last one ended, however it ended. A routine test waits. An earlier request is refused with "the link was tested too recently", unless another refusal applies.
 - Routine tests are worth their risk. The standby misses 8 frames (1 ms) in a test, or 24 if its probes don't return, and up to 15 more if `service` is called late. If the active link fails or damages a frame just then, those that it hadn't yet delivered are lost, which mostly matters if the standby is the faster link.

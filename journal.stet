@@ -24,6 +24,8 @@ pub type Event =
   // The driver took its timing afresh from this link, and jumped forward by this many frame
   // numbers, or back if it's negative.
   | realigned(Link, Int)
+  // This link's numbers went back by 1 to 255, and carried on in sequence from there.
+  | numbers_went_back(Link, Int)
   | alarm_raised(Link, Alarm)
   | alarm_cleared(Link, Alarm)
   | trusted(Link)  // A repaired link's wait is over.
@@ -65,6 +67,7 @@ fn describe(event: Event) -> Text {
     }
     :selector_stuck => "the selector is stuck"
     :realigned(link, slip) => "realigned to {link.label}, with a slip of {slip} frames"
+    :numbers_went_back(link, size) => "numbers on {link.label} went back by {size}"
     :alarm_raised(link, alarm) => "alarm on {link.label}: {alarm.label}"
     :alarm_cleared(link, alarm) => "alarm on {link.label} cleared: {alarm.label}"
     :trusted(link) => "{link.label} is trusted again"

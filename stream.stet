@@ -14,6 +14,9 @@ pub type Quiet = Int where 0 <= it <= longest_quiet + hardware.queue_size
 // A number of frames that a card's queue held before another.
 pub type Ahead = Int where 0 <= it < hardware.queue_size
 
+// A jump back in the numbers that's small enough to need reporting. Any larger is out of range.
+pub type JumpBack = Int where 1 <= it <= 255
+
 // What came between one call of the driver and the next.
 pub data Intake {
   frames: Size = 0,
@@ -43,6 +46,10 @@ pub type Stream {
   // The frame for the last tick that was noted, whether or not it came.
   clock: FrameNumber? = none,
   pub readonly quiet_for: Quiet = 0,
+
+  // How far back the numbers seem to have gone, and the same once they've carried on from there.
+  suspected_jump: JumpBack? = none,
+  confirmed_jump: JumpBack? = none,
 }
 
 pub fn Stream.new() -> Stream { Stream {} }
@@ -55,15 +62,32 @@ pub fn Stream.note_frame(edit self, number: FrameNumber) {
     @ahead = min(@arrivals, hardware.queue_size - 1)
     @expected = number -% u16(@ahead)
     @delivered = number
-  } else if @newest is some(newest) and i16.wrap(number -% newest) > 0 {
-    @skipped +%= number -% newest -% 1
-  } else if @newest is none and @next_number() is some(next) {
-    @is_off_clock = number != next
+    @confirmed_jump = @suspected_jump.take()
+  } else {
+    @note_break(number)
   }
 
   @newest = number
   @arrivals += 1
 }
+
+// Takes a frame that doesn't follow the one before it.
+fn Stream.note_break(edit self, number: FrameNumber) {
+  behind = @next_number().map(next => next -% number) else 0
+
+  // A late call can make the clock run ahead, so it only gives the size of a jump that's been seen.
+  var has_gone_back = @suspected_jump is not none
+  match @newest {
+    none => @is_off_clock = behind != 0
+    some(newest) if i16.wrap(number -% newest) > 0 => @skipped +%= number -% newest -% 1
+    some(_) => has_gone_back = true
+  }
+
+  if has_gone_back { @suspected_jump = JumpBack.of(Int(behind)) }
+}
+
+// Returns the jump that the last frame confirmed, if it did. Ask after each frame.
+pub fn Stream.take_jump(edit self) -> JumpBack? { @confirmed_jump.take() }
 
 // The number that the next frame should have, given the ticks since the last one in sequence.
 fn Stream.next_number(self) -> FrameNumber? {

@@ -293,6 +293,7 @@ fn Driver.read_cards(edit self) {
   claim has_emptied_queue(:a) and has_emptied_queue(:b)
   claim keeps_frames(old @memory, @memory) and stores_only_arrivals(old @memory, @memory)
   claim (@loopback is none) == (old @loopback is none)
+  claim not has_recorded_switch() and not has_realigned()
 
   ticks = @backlog.note_call(max(@collect_frames(:a), @collect_frames(:b)))
   for link in Link.all {
@@ -305,13 +306,14 @@ fn Driver.collect_frames(edit self, link: Link) -> Ticks {
   claim has_emptied_queue(link) and Cards.receive(link.other()) never called
   claim keeps_frames(old @memory, @memory) and stores_only_arrivals(old @memory, @memory)
   claim (@loopback is none) == (old @loopback is none)
+  claim not has_recorded_switch() and not has_realigned()
 
   var count = 0
   for _ in 0..hardware.queue_size {
     arrival = Cards.receive(link) else break
     match arrival {
       :voice(frame) => {
-        @streams[Int(link)].note_frame(frame.number)
+        @follow_number(link, frame.number)
         @memory.put(link, frame)
         count += 1
       }
@@ -322,6 +324,13 @@ fn Driver.collect_frames(edit self, link: Link) -> Ticks {
   }
 
   count
+}
+
+fn Driver.follow_number(edit self, link: Link, number: FrameNumber) {
+  claim not has_recorded_switch() and not has_realigned()
+
+  @streams[Int(link)].note_frame(number)
+  if @streams[Int(link)].take_jump() is some(size) { @record(:numbers_went_back(link, size)) }
 }
 
 // Whether a link is delivering frames too early or too late for the delay memory. A late call finds

@@ -47,9 +47,10 @@ test "a late driver still fails a link after 2 ms without frames" {
 
 test "a link that's just too slow fails, even if every call is late" {
   var rig = Rig(10, 10)
-  rig.simulator.route(:b).delay = 10 + each(66, 75, 80)
+  longer_by = each(66, 75, 80)
+  rig.simulator.route(:b).delay = 10 + longer_by
   rig.run_in_bursts(400, 16)
-  expect rig.events() == [:alarm_raised(:b, :out_of_range)]
+  expect rig.events() == [:numbers_went_back(:b, longer_by), :alarm_raised(:b, :out_of_range)]
 }
 
 test "the audio comes back after a jump that's just too far back, even if every call is late" {
