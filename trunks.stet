@@ -358,6 +358,9 @@ fn Driver.supervise(edit self, link: Link) {
   var faults: monitor.Faults = [false; Alarm.all.size]
   for alarm in Alarm.all { faults[Int(alarm)] = @has_fault(link, alarm, status) }
 
+  // In nearly every frame, there's nothing to raise or to count down.
+  if @health(link) is :healthy and not faults.has(true) { return }
+
   before = @monitors[Int(link)]
   @monitors[Int(link)].update(faults, @settings.restore_wait)
   @record_changes(link, before)
