@@ -2,11 +2,6 @@
 
 ## Open questions
 - **Should a new driver also test the other link, once that becomes the standby?** Only its first routine test is due at once, and the other link's is due `test_interval` after the start. So if a driver is restarted while the calls are on a faulty card, it trusts that card until then. An operator can move the calls, and then request a test.
-- **Should the driver realign to get its standby back?** It doesn't, since the audio would slip. A jump in the numbering, or calls that are never made up, can leave one link out of range although the skew is within `max_skew`. There's then an alarm but no standby, and a cut is heard as a pause. An operator's only cure is a new driver.
-- **What's the hardware?** SPEC.md names no line standard or card. The package takes an E1's shape, 32 one-byte samples every 125 µs, with a 16-bit number on each frame. Both links and the driver run on one clock, and only the audio toward the operators is switched.
-- **Is there a request that isn't routine?** SPEC.md says "never", so there's no forced switch.
-- **May a repaired link be used before its wait is over?** It is, if the other link has failed or lacks a frame, since the alternative is silence. It gives the calls back as soon as the other link is healthy and aligned.
-- **Where does the loopback turn around?** At the card. The cable is checked by the live frames that the standby receives the rest of the time.
 
 ## Rules that must always hold
 1. While the links are aligned, a switch never loses or repeats a frame.
@@ -19,6 +14,7 @@
 8. A link that keeps dropping frames raises an alarm, and neither tests nor calls up to 16 ticks late raise one on a sound link.
 
 ## Other rules
+- The hardware has an E1's shape, 32 one-byte samples every 125 µs, with a 16-bit number on each frame. Both links and the driver run on one clock, and only the audio toward the operators is switched.
 - A link fails for no signal, 2 ms without frames in sequence, a delay that's out of range, a failed test or severe errors.
 - A link stops being aligned as soon as one tick brings it no frame in sequence, before any alarm.
 - Calling `service` up to 16 ticks late isn't held against a link. Any later, and the frames that the cards drop count as errors on both. While it's late, and one link is missing frames, `skew()` may be off by up to 15.
@@ -26,15 +22,19 @@
 - Each tick that brings a link no frame is one error, added by the time its frames are in sequence again. A frame that the card counted isn't counted twice. Nothing is added for ticks in a loopback, a gap that raises "no signal" or "no frames", the wait for a new driver's first frames, or a jump in the numbers. A tick that could be a sound link's, in a late call, isn't counted either (rule 8), and README.md lists those.
 - Errors are counted in fixed windows, so a burst that straddles two is split between them. An error alarm lasts until a whole window has had fewer than half the errors that raise it. Every alarm clears 10 ms after its fault has gone.
 - A new driver trusts both links until it sees a fault. It remembers no wait or test from an earlier one, so its first routine test of the standby is due at once, and stays due until a test has passed or failed. With `test_interval` set to none, there's no routine test.
+- There's no forced switch. Every request is routine.
+- A repaired link is used before its wait is over if the other has failed or lacks a frame. It gives the calls back as soon as the other is healthy and aligned.
 - The calls don't go back to a link just because it has been repaired.
 - A link that has stopped keeps the calls until its stored frames run out, which takes at most 32 ms. One that's still delivering, but isn't healthy, is left as soon as the other is healthy and aligned.
 - If both links have failed, each frame is played from whichever has it. A frame that can't be played becomes A-law silence.
 - The timing comes from the first link to deliver, or the selected one if both do, and `max_skew` is measured from that link's delay at the time. A link that's out of range stays failed until its delay changes, the driver realigns or a new driver starts.
 - The calls leave a faulty card (rule 7) at the first frame that the other link has, aligned or not, if that link is in range. If it's out of range, the driver first realigns to it, as soon as it lacks the frame that's due. That may put the faulty link out of range, which is then the switch's cause. A stuck selector costs at most two pauses a second.
 - Otherwise the driver realigns only when each link that it can select has failed and run out of frames, and one is delivering out of range. A link has run out if it lacks the frame that's due, and the standby can be selected unless the selector has refused it in that very frame. The audio then pauses for `max_skew` and two frames, plus any that a late call read ahead, and may skip or repeat. The journal says by how much.
-- A link that's in range but has severe errors or a failed test is given up for a clean one that's out of range, once it lacks a frame. If the selector turns out to be stuck, the driver goes back, and tries again a second later.
+- The driver never slips good audio just to get its standby back. So a jump in the numbering, or calls that are never made up, can leave the standby out of range, with an alarm, until a new driver starts. A cut is then heard as a pause.
+- A link that's in range but has severe errors is given up for a clean one that's out of range, once it lacks a frame. If the selector turns out to be stuck, the driver goes back, and tries again a second later.
 - If the far end's numbers jump, but still fit the delay memory, the audio follows the numbers. Skipped numbers are played as silence, and of two frames with one number, each link keeps the first that it gets.
 - When a delivering link's numbers go back by 1 to 255, and carry on in sequence, the journal records it once for that link. The size is measured from the number that should have come in that tick. A longer route that looks the same is recorded too, and a jump forward isn't.
+- A loopback turns around at the card. The cable is checked by the live frames that the standby receives the rest of the time.
 - A test starts only while the active link is healthy and lacks no frame, and is abandoned when that stops being so. If the standby has failed, the active link may also be waiting or degraded.
 - A link's test starts at least 300 frames after its last one ended, however it ended. A routine test waits. An earlier request is refused with "the link was tested too recently", unless another refusal applies.
 - Routine tests are worth their risk. The standby misses 8 frames (1 ms) in a test, or 24 if its probes don't return, and up to 15 more if `service` is called late. If the active link fails or damages a frame just then, those that it hadn't yet delivered are lost, which mostly matters if the standby is the faster link.
