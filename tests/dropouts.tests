@@ -122,6 +122,23 @@ test "a jump forward doesn't turn the ticks that a loopback hid into errors" {
   expect alarms_on(rig, :b) == []
 }
 
+test "the ticks that a loopback hid raise no alarm, whenever they're made up or a jump comes" {
+  var rig = settled_rig(strict)
+  rig.request_test(:b)
+  rig.simulator.route(:a).cable = :cut
+  rig.fall_behind(16)
+  _ = rig.service()
+  caught_up_at = each(0..4)
+  jump_at = each(0..4)
+  for tick in 0..20 {
+    if tick == caught_up_at { rig.catch_up() }
+    if tick == jump_at { rig.simulator.route(:b).delay += each(-15, 5, 15) }
+    rig.run(1)
+  }
+
+  expect alarms_on(rig, :b) == []
+}
+
 // Counts one link's errors from what the simulator does in each tick.
 type Tally {
   errors: Int = 0,
