@@ -15,7 +15,7 @@
 
 ## Other rules
 - The hardware has an E1's shape, 32 one-byte samples every 125 µs, with a 16-bit number on each frame. Both links and the driver run on one clock, and only the audio toward the operators is switched.
-- A link fails for no signal, 2 ms without frames in sequence, a delay that's out of range, a failed test or severe errors.
+- A link fails for no signal, 2 ms without frames in sequence, a delay that's out of range, a failed test or severe errors. If both links go quiet just after a test, the tested one gets up to 15 more ticks (rule 8).
 - A link stops being aligned as soon as one tick brings it no frame in sequence, before any alarm.
 - Calling `service` up to 16 ticks late isn't held against a link. Any later, and the frames that the cards drop count as errors on both. While it's late, and one link is missing frames, `skew()` may be off by up to 15.
 - After calls that are never made up, the driver takes up to 15 more ticks to notice that neither link is delivering.

@@ -24,8 +24,8 @@ pub data Intake {
   skipped: u16 = 0,            // The numbers that they passed over.
   empty_ticks: Ticks = 0,      // Outside a loopback.
 
-  // Whether the first frame after a loopback had a different number than the ticks called for.
-  is_off_clock: Bool = false,
+  // Whether neither link had a frame, so that this call may only be making up for a late one.
+  is_in_doubt: Bool = false,
 }
 
 pub type Stream {
@@ -40,12 +40,16 @@ pub type Stream {
   arrivals: Size = 0,
   skipped: u16 = 0,
   delivered: FrameNumber? = none,
-  is_off_clock: Bool = false,
   pub readonly intake: Intake = Intake {},  // Over the ticks that were last noted.
 
   // The frame for the last tick that was noted, whether or not it came.
   clock: FrameNumber? = none,
   pub readonly quiet_for: Quiet = 0,
+
+  // A late call in a loopback hides the ticks that the other link missed. They turn up as ticks in
+  // doubt when it's made up, however much later, so this many of those are put down to the
+  // loopback.
+  hidden_ticks: Ticks = 0,
 
   // How far back the numbers seem to have gone, and the same once they've carried on from there.
   suspected_jump: JumpBack? = none,
@@ -78,7 +82,7 @@ fn Stream.note_break(edit self, number: FrameNumber) {
   // A late call can make the clock run ahead, so it only gives the size of a jump that's been seen.
   var has_gone_back = @suspected_jump is not none
   match @newest {
-    none => @is_off_clock = behind != 0
+    none => if behind == 0 { @hidden_ticks = 0 }  // The clock kept up through the loopback.
     some(newest) if i16.wrap(number -% newest) > 0 => @skipped +%= number -% newest -% 1
     some(_) => has_gone_back = true
   }
@@ -95,18 +99,27 @@ fn Stream.next_number(self) -> FrameNumber? {
   if @has_stopped() { none } else { (try @clock) +% u16.wrap(@arrivals + 1) }
 }
 
-// Frames were missed, so the newest one no longer shows how far the link has got.
-pub fn Stream.note_gap(edit self) { @newest = none }
+// Frames were missed in a loopback, so the newest one no longer shows how far the link has got.
+pub fn Stream.note_gap(edit self) {
+  @newest = none
+  @hidden_ticks = hardware.queue_size - 1
+}
 
 // Takes the time over which the frames that were just noted had to arrive. A link in loopback can't
 // deliver, so its quiet isn't held against it.
-pub fn Stream.note_ticks(edit self, ticks: Ticks, is_looped: Bool = false) {
+pub fn Stream.note_ticks(
+  edit self,
+  ticks: Ticks,
+  is_looped: Bool = false,
+  is_in_doubt: Bool = false,
+) {
+  was_hidden = is_in_doubt and 0 < ticks <= @hidden_ticks
   @intake = Intake {
     frames: @arrivals,
     has_sequence: @delivered is not none,
     skipped: @skipped,
-    empty_ticks: if is_looped { 0 } else { max(ticks - @arrivals, 0) },
-    is_off_clock: @is_off_clock,
+    empty_ticks: if is_looped or was_hidden { 0 } else { max(ticks - @arrivals, 0) },
+    is_in_doubt,
   }
 
   @clock = @clock.map(number => number +% u16(ticks))
@@ -114,13 +127,16 @@ pub fn Stream.note_ticks(edit self, ticks: Ticks, is_looped: Bool = false) {
     quiet = @ticks_since(last, ticks)
     @clock = last +% u16.wrap(quiet)
     @quiet_for = if is_looped { 0 } else { quiet }
+  } else if was_hidden {
+    // It isn't held against the link, but nor is the link known to be delivering.
+    @hidden_ticks -= ticks
+    @quiet_for = max(@quiet_for, 1)
   } else if not is_looped and not @has_stopped() {
     @quiet_for += ticks
   }
 
   @arrivals = 0
   @skipped = 0
-  @is_off_clock = false
 }
 
 // How many of a late call's ticks came after the link's last frame in sequence. Its number tells,

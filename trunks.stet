@@ -295,9 +295,10 @@ fn Driver.read_cards(edit self) {
   claim (@loopback is none) == (old @loopback is none)
   claim not has_recorded_switch() and not has_realigned()
 
-  ticks = @backlog.note_call(max(@collect_frames(:a), @collect_frames(:b)))
+  frames = max(@collect_frames(:a), @collect_frames(:b))
+  ticks = @backlog.note_call(frames)
   for link in Link.all {
-    @streams[Int(link)].note_ticks(ticks, is_looped: @is_under_test(link))
+    @streams[Int(link)].note_ticks(ticks, is_looped: @is_under_test(link), is_in_doubt: frames == 0)
   }
 }
 
@@ -368,10 +369,8 @@ fn Driver.supervise(edit self, link: Link) {
 
 fn Driver.count_errors(edit self, link: Link, status: CardStatus) {
   edit meter = @meters[Int(link)]
-  stream = @streams[Int(link)]
-  is_tick_in_doubt = stream.intake.frames == 0 and @streams[Int(link.other())].intake.frames == 0
   counted = meter.newly_counted(status)
-  missed = @gaps[Int(link)].update(stream, counted, status.has_signal, is_tick_in_doubt)
+  missed = @gaps[Int(link)].update(@streams[Int(link)], counted, status.has_signal)
   meter.update(status, @settings.error_limits, missed)
 }
 

@@ -149,6 +149,7 @@ type Tally {
   quiet: Int = 0,
   is_alarming: Bool = false,
   awaits_frame_after_test: Bool = false,
+  ticks_in_doubt: Int = 0,
 }
 
 fn Tally.note_tick(edit self, rig: Rig, link: Link) {
@@ -166,7 +167,11 @@ fn Tally.note_tick(edit self, rig: Rig, link: Link) {
   is_in_doubt = @awaits_frame_after_test and not gets_frame(rig, link.other())
   if cable is :noisy(_) { @errors += 1 }
   if cable is :mute and not is_looped and not is_in_doubt { @gap += 1 }
-  if not is_looped { @quiet += 1 }
+  if not is_looped {
+    if is_in_doubt { @ticks_in_doubt += 1 }
+    if @quiet == 0 or not is_in_doubt or @ticks_in_doubt > 15 { @quiet += 1 }
+  }
+
   if cable is :cut or @quiet > 16 { @is_alarming = true }
 }
 
