@@ -1,7 +1,7 @@
 # Notes
 
 ## Open questions
-- **Should a new driver also test the other link, once that becomes the standby?** Only its first routine test is due at once, and the other link's is due `test_interval` after the start. So if a driver is restarted while the calls are on a faulty card, it trusts that card until then. An operator can move the calls, and then request a test.
+- **Should a mismatch that stands ever be searched again?** Once both cards have passed it isn't, and it only ends when 8,000 frames in a row agree or a test fails. So if the active card starts to garble the calls after it has passed, and before the mismatch ends, they stay on it with nothing new in the journal. `has_mismatch()` stays true, and an operator can move the calls and request a test. Rule 9 is read as being about a card that garbles from the mismatch on.
 
 ## Rules that must always hold
 1. While the links are aligned, a switch never loses or repeats a frame.
@@ -12,6 +12,9 @@
 6. Every switch is recorded, with its cause.
 7. The calls don't stay on a card that failed its last test while the other link is delivering, and has no alarm but "errors" or "delay out of range", unless the selector is stuck.
 8. A link that keeps dropping frames raises an alarm, and neither tests nor calls up to 16 ticks late raise one on a sound link.
+9. If one card keeps garbling the audio, and both links are otherwise sound and healthy, then within 1,000 frames of the mismatch that card has failed its test and doesn't have the calls, unless the selector is stuck or an operator intervenes.
+10. A mismatch by itself never fails a link, and a switch that's made for it never loses or repeats a frame.
+11. Links that carry the same samples never have a mismatch, so the comparison changes nothing for them.
 
 ## Other rules
 - The hardware has an E1's shape, 32 one-byte samples every 125 µs, with a 16-bit number on each frame. Both links and the driver run on one clock, and only the audio toward the operators is switched.
@@ -21,7 +24,7 @@
 - After calls that are never made up, the driver takes up to 15 more ticks to notice that neither link is delivering.
 - Each tick that brings a link no frame is one error, added by the time its frames are in sequence again. A frame that the card counted isn't counted twice. Nothing is added for ticks in a loopback, a gap that raises "no signal" or "no frames", the wait for a new driver's first frames, or a jump in the numbers. A tick that could be a sound link's, in a late call, isn't counted either (rule 8), and README.md lists those.
 - Errors are counted in fixed windows, so a burst that straddles two is split between them. An error alarm lasts until a whole window has had fewer than half the errors that raise it. Every alarm clears 10 ms after its fault has gone.
-- A new driver trusts both links until it sees a fault. It remembers no wait or test from an earlier one, so its first routine test of the standby is due at once, and stays due until a test has passed or failed. With `test_interval` set to none, there's no routine test.
+- A new driver trusts both links until it sees a fault. It remembers no wait, test or mismatch from an earlier one, so its first routine test of the standby is due at once, and stays due until a test has passed or failed. It needn't test the other link, since the comparison watches it. With `test_interval` set to none, there's no routine test.
 - There's no forced switch. Every request is routine.
 - A repaired link is used before its wait is over if the other has failed or lacks a frame. It gives the calls back as soon as the other is healthy and aligned.
 - The calls don't go back to a link just because it has been repaired.
@@ -36,8 +39,16 @@
 - When a delivering link's numbers go back by 1 to 255, and carry on in sequence, the journal records it once for that link. The size is measured from the number that should have come in that tick. A longer route that looks the same is recorded too, and a jump forward isn't.
 - A loopback turns around at the card. The cable is checked by the live frames that the standby receives the rest of the time.
 - A test starts only while the active link is healthy and lacks no frame, and is abandoned when that stops being so. If the standby has failed, the active link may also be waiting or degraded.
-- A link's test starts at least 300 frames after its last one ended, however it ended. A routine test waits. An earlier request is refused with "the link was tested too recently", unless another refusal applies.
+- A link's test starts at least 300 frames after its last one ended, however it ended. A routine test waits, and so does a search's. An earlier request is refused with "the link was tested too recently", unless another refusal applies.
 - Routine tests are worth their risk. The standby misses 8 frames (1 ms) in a test, or 24 if its probes don't return, and up to 15 more if `service` is called late. If the active link fails or damages a frame just then, those that it hadn't yet delivered are lost, which mostly matters if the standby is the faster link.
 - A standby that failed its test is tested again every second.
 - A stuck selector is tried again in each frame that calls for a switch.
 - A refused request is reported to its caller, and isn't put in the journal.
+- A frame that's played is compared if both links have it, unless either card has failed its last test or `mismatch_limit` is none. One that isn't compared counts neither way.
+- The driver has a mismatch once `mismatch_limit` frames have differed, and records it once. It's no alarm, and changes no link's health. When 8,000 compared frames in a row agree, the count returns to zero, and any mismatch ends with an entry in the journal.
+- A failed test of either card returns the count to zero, even before there's a mismatch or after both cards have passed. Any mismatch ends with no entry of its own.
+- A mismatch makes both cards suspect. A card is cleared by passing a test that started after the mismatch was recorded, whoever started it. A suspect standby is tested as soon as the rules for tests allow, whatever `test_interval` is.
+- If only the active card is suspect, the calls move as soon as the standby is healthy and the links are aligned.
+- Once both cards are cleared, the journal says so, and the mismatch isn't searched again. The calls go back, once, to the link that had them when it began, as soon as that's healthy and the links are aligned.
+- That return is dropped if an operator has moved the calls since the mismatch began, or if they're on that link at any time after both cards are cleared. A request that's refused, or is for the link that has the calls, doesn't count as a move.
+- Every other reason to switch comes before a search's, and the search carries on from wherever the calls are. A request doesn't stop it. When a mismatch ends, so do its search and any return, but a test that's running goes on to its verdict.
