@@ -25,6 +25,10 @@ pub data Route {
   cable: Cable = :sound,
   frames_to_damage: Size = 0,  // A burst of errors, starting with the next frame to arrive.
 
+  // Equipment along the cable sets these bits in every sample that arrives. No counter shows it,
+  // and probes don't pass through it.
+  altered_bits: u8 = 0,
+
   // The card sets these bits in every sample. It does so after its checksum, so no counter shows
   // it.
   stuck_bits: u8 = 0,
@@ -85,11 +89,12 @@ fn Simulator.deliver(edit self, link: Link) {
 
   if card.is_looped { return }
   frame = @history.get(sent_at % history_size) else panic("a sent frame is in the history")
-  card.enqueue(:voice(Frame { ..frame, samples: route.distort(frame.samples) }))
+  samples = set_bits(frame.samples, route.altered_bits | route.stuck_bits)
+  card.enqueue(:voice(Frame { ..frame, samples }))
 }
 
-fn Route.distort(self, take samples: Samples) -> Samples {
-  for edit sample in samples { sample |= @stuck_bits }
+fn set_bits(take samples: Samples, bits: u8) -> Samples {
+  for edit sample in samples { sample |= bits }
   samples
 }
 
@@ -120,7 +125,9 @@ pub Simulator is Cards {
   fn send_probe(edit self, link: Link, samples: Samples) {
     if not @is_looped(link) { panic("a probe was sent to the callers") }
     route = @routes[Int(link)]
-    if not route.loses_probes { @cards[Int(link)].enqueue(:echo(route.distort(samples))) }
+    if not route.loses_probes {
+      @cards[Int(link)].enqueue(:echo(set_bits(samples, route.stuck_bits)))
+    }
   }
 
   fn end_loopback(edit self, link: Link) {

@@ -70,3 +70,16 @@ test "a stuck bit spoils voice and probes alike, and isn't counted" {
   expect simulator.receive(:b) == :echo([0x12; 32])
   expect simulator.status(:b) == CardStatus {}
 }
+
+test "a route alters the voice that arrives from then on, but no probe, and isn't counted" {
+  var simulator = Simulator(0, 1)
+  for _ in 0..2 { simulator.send([1; 32]) }
+  simulator.route(:b).altered_bits = 0x10
+  simulator.send([1; 32])
+  simulator.start_loopback(:b)
+  simulator.send_probe(:b, [2; 32])
+  expect simulator.receive(:b) == :voice(Frame { number: 0, samples: [1; 32] })
+  expect simulator.receive(:b) == :voice(Frame { number: 1, samples: [0x11; 32] })
+  expect simulator.receive(:b) == :echo([2; 32])
+  expect simulator.status(:b) == CardStatus {}
+}
