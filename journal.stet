@@ -33,6 +33,8 @@ pub type Event =
   | test_passed(Link)
   | test_failed(Link)
   | test_abandoned(Link)  // The calls might need the link.
+  | audio_differs         // The driver has a mismatch.
+  | audio_agrees          // The mismatch has ended without a failed test.
 
 pub data Entry {
   at: Size,  // In frames since the driver started.
@@ -75,6 +77,8 @@ fn describe(event: Event) -> Text {
     :test_passed(link) => "loopback test of {link.label} passed"
     :test_failed(link) => "loopback test of {link.label} failed"
     :test_abandoned(link) => "loopback test of {link.label} abandoned"
+    :audio_differs => "the links' audio differs"
+    :audio_agrees => "the links' audio agrees again"
   }
 }
 

@@ -21,4 +21,6 @@ test line {
   :test_passed(:b)              => "1.000125 s: loopback test of B passed"
   :test_failed(:b)              => "1.000125 s: loopback test of B failed"
   :test_abandoned(:b)           => "1.000125 s: loopback test of B abandoned"
+  :audio_differs                => "1.000125 s: the links' audio differs"
+  :audio_agrees                 => "1.000125 s: the links' audio agrees again"
 }

@@ -101,6 +101,7 @@ fn Driver.judge_test(edit self) {
   @end_loopback()
   @last_tests[Int(link)] = LastTest { at: @now, verdict }
   @record(if verdict is :passed { :test_passed(link) } else { :test_failed(link) })
+  if verdict is :failed { @forget_differences() }
 }
 
 fn Driver.abandon_test(edit self) {

@@ -5,7 +5,7 @@
 
 pub module
 
-part realigning, rules, self_test, switching
+part comparing, realigning, rules, self_test, switching
 
 import ./backlog { Backlog, Ticks }
 import ./delay_memory { DelayMemory }
@@ -16,6 +16,7 @@ import ./journal { Alarm, Cause, Entry, Event, Journal, Switch }
 import ./loopback { Loopback, Verdict }
 import ./monitor { Monitor }
 import ./stream { Stream }
+import ./tally { Tally }
 
 must only panic explicitly
 
@@ -39,6 +40,10 @@ pub data Settings {
   // How long after a link's last loopback test it gets another, if it's the standby. The driver's
   // first is due at once. With none, a link is only tested on request, or after failing a test.
   test_interval: Positive? = 60 * 60 * hardware.frames_per_second,
+
+  // How many frames have to differ between the links for the driver to have a mismatch. With none,
+  // nothing is compared.
+  mismatch_limit: Positive? = 8,
 }
 
 // What the operators heard in one frame.
@@ -84,7 +89,9 @@ pub unique type Driver {
   loopback: Loopback? = none,  // A test is always of the standby.
   last_tests: [LastTest; 2] = [LastTest {}; 2],
   test_ends: [Size?; 2] = [none; 2],  // When each link last left loopback, with a verdict or not.
-  pub readonly now: Size = 0,         // In frames since the driver started.
+  tally: Tally = Tally(),
+  is_mismatched: Bool = false,
+  pub readonly now: Size = 0,  // In frames since the driver started.
 }
 
 // Takes over the hardware, and leaves the calls on whichever link the selector has.
@@ -237,6 +244,7 @@ pub fn Driver.service(edit self) -> Played uses hardware.Cards, hardware.Selecto
   // A switch always plays the frame that it was made for.
   if @active == first_link { @realign_if_needed() }
   played = @play()
+  if played is :frame(_) { @compare_copies() }
   @end_frame()
   @continue_testing()
   @now += 1

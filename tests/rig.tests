@@ -74,6 +74,14 @@ pub fn Rig.new(delay_a: Delay, delay_b: Delay, settings: Settings = Settings {})
   rig
 }
 
+// Runs a driver for 1,000 frames with the calls on A, the faster link, and empties its journal.
+pub fn Rig.settled(settings: Settings = Settings {}) -> Rig {
+  var rig = Rig(8, 48, settings)
+  rig.run(600)
+  rig.logbook = Logbook {}
+  rig
+}
+
 // Replaces the driver with a new one, on the hardware as the last one left it.
 pub fn Rig.restart(edit self) {
   @driver = with Cards, Selector = edit @simulator { Driver.start(@settings) }
@@ -147,6 +155,13 @@ pub fn Rig.events(edit self) -> List<Event> {
 pub fn Rig.switches(edit self) -> List<(Link, Cause)> {
   @events()
     .filter_map(event => if event is :switched(switch) { (switch.to, switch.cause) } else { none })
+}
+
+// Has a link's route change the next frames to arrive.
+pub fn Rig.alter(edit self, link: Link, frames: Int) {
+  @simulator.route(link).altered_bits = 4
+  @run(frames)
+  @simulator.route(link).altered_bits = 0
 }
 
 // Takes a link's signal away for one frame, and runs until its alarms have cleared.
