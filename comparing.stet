@@ -1,10 +1,11 @@
 // Compares the two links' copies of each frame, since no test can reach the card with the calls.
+// If they differ, it has each card tested in turn.
 
 part of trunks
 
 // Whether the links' audio has differed in `mismatch_limit` frames, and hasn't since agreed for a
 // second or been explained by a failed test. It's no alarm on either link.
-pub fn Driver.has_mismatch(self) -> Bool { @is_mismatched }
+pub fn Driver.has_mismatch(self) -> Bool { @mismatch is not none }
 
 // Call it for a frame that has just been played.
 fn Driver.compare_copies(edit self) {
@@ -15,10 +16,10 @@ fn Driver.compare_copies(edit self) {
 
   if a == b { @tally.note_agreement() } else { @tally.note_difference() }
   if not @has_mismatch() and @tally.differed >= limit {
-    @is_mismatched = true
+    @mismatch = Mismatch()
     @record(:audio_differs)
   } else if @has_mismatch() and @tally.differed == 0 {
-    @is_mismatched = false
+    @mismatch = none
     @record(:audio_agrees)
   }
 }
@@ -26,5 +27,19 @@ fn Driver.compare_copies(edit self) {
 // A failed test explains any difference.
 fn Driver.forget_differences(edit self) {
   @tally = Tally()
-  @is_mismatched = false
+  @mismatch = none
+}
+
+fn Driver.clear_suspect(edit self, link: Link) {
+  if edit @mismatch is some(mismatch) { mismatch.note_test_passed(link) }
+}
+
+fn Driver.is_suspect(self, link: Link) -> Bool {
+  @mismatch is some(mismatch) and mismatch.is_suspect(link)
+}
+
+// A mismatch doesn't say which link is wrong, so it's never worth a frame or a less healthy link.
+fn Driver.reason_from_mismatch(self) -> Cause? {
+  cause = try @mismatch?.reason_to_leave(@active)
+  if @health(@standby()) is :healthy and @is_aligned() { cause } else { none }
 }

@@ -15,6 +15,7 @@ pub type Cause =
   | missing_frame    // It had no alarm, but lacked a frame that the other link had.
   | not_yet_trusted  // It was still waiting after a repair, and the other link was healthy.
   | operator
+  | audio_differs  // In a mismatch, its card was the only one still to be tested.
 
 pub data Switch { to: Link, first_frame: FrameNumber, cause: Cause }
 
@@ -88,5 +89,6 @@ fn describe_cause(cause: Cause) -> Str {
     :missing_frame => "a frame was missing"
     :not_yet_trusted => "not yet trusted"
     :operator => "an operator asked"
+    :audio_differs => "the links' audio differs"
   }
 }

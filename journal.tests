@@ -9,6 +9,7 @@ test switch_line {
   :missing_frame     => "switched from A to B at frame 9: a frame was missing"
   :not_yet_trusted   => "switched from A to B at frame 9: not yet trusted"
   :operator          => "switched from A to B at frame 9: an operator asked"
+  :audio_differs     => "switched from A to B at frame 9: the links' audio differs"
 }
 
 test line {

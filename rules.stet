@@ -74,6 +74,7 @@ spec fn is_true_cause(cause: Cause, before: Driver, after: Driver) -> Bool {
       and after.health(before.active) is :healthy | :waiting
     :not_yet_trusted => after.health(before.active) is :waiting
     :operator => false
+    :audio_differs => before.is_suspect(before.active) and not before.is_suspect(after.active)
   }
 }
 

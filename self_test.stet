@@ -56,6 +56,7 @@ fn Driver.is_resting(self, link: Link) -> Bool {
 }
 
 fn Driver.is_test_due(self) -> Bool {
+  if @is_suspect(@standby()) { return true }
   last = @last_tests[Int(@standby())]
   if last.verdict is :failed { return @now - last.at >= retest_interval }
   interval = @settings.test_interval else return false
@@ -68,6 +69,7 @@ fn Driver.is_test_due(self) -> Bool {
 fn Driver.start_test(edit self) {
   Cards.start_loopback(@standby())
   @loopback = Loopback()
+  if edit @mismatch is some(mismatch) { mismatch.note_test_started() }
   @record(:test_started(@standby()))
   @send_probe()
 }
@@ -101,7 +103,7 @@ fn Driver.judge_test(edit self) {
   @end_loopback()
   @last_tests[Int(link)] = LastTest { at: @now, verdict }
   @record(if verdict is :passed { :test_passed(link) } else { :test_failed(link) })
-  if verdict is :failed { @forget_differences() }
+  if verdict is :failed { @forget_differences() } else { @clear_suspect(link) }
 }
 
 fn Driver.abandon_test(edit self) {

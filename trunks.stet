@@ -14,6 +14,7 @@ import ./gap_counter { GapCounter }
 import ./hardware { CardStatus, Cards, FrameNumber, Link, Samples, Selector }
 import ./journal { Alarm, Cause, Entry, Event, Journal, Switch }
 import ./loopback { Loopback, Verdict }
+import ./mismatch { Mismatch }
 import ./monitor { Monitor }
 import ./stream { Stream }
 import ./tally { Tally }
@@ -38,7 +39,8 @@ pub data Settings {
   error_limits: ErrorLimits = ErrorLimits {},
 
   // How long after a link's last loopback test it gets another, if it's the standby. The driver's
-  // first is due at once. With none, a link is only tested on request, or after failing a test.
+  // first is due at once. With none, a link is only tested on request, after failing a test, or
+  // for a mismatch.
   test_interval: Positive? = 60 * 60 * hardware.frames_per_second,
 
   // How many frames have to differ between the links for the driver to have a mismatch. With none,
@@ -90,7 +92,7 @@ pub unique type Driver {
   last_tests: [LastTest; 2] = [LastTest {}; 2],
   test_ends: [Size?; 2] = [none; 2],  // When each link last left loopback, with a verdict or not.
   tally: Tally = Tally(),
-  is_mismatched: Bool = false,
+  mismatch: Mismatch? = none,
   pub readonly now: Size = 0,  // In frames since the driver started.
 }
 

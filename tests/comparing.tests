@@ -82,23 +82,26 @@ test "a failed test ends a mismatch with no entry of its own, or clears a count 
   rig.alter(:b, each(7, 8))
   rig.run(1000)
   _ = rig.events()
-  rig.simulator.route(:b).loses_probes = true
-  rig.request_test(:b)
+  link = rig.driver.standby()
+  rig.simulator.route(link).loses_probes = true
+  rig.request_test(link)
   rig.run(100)
-  expect rig.events() == [:test_started(:b), :test_failed(:b), :alarm_raised(:b, :failed_test)]
+  expect rig.events()
+    == [:test_started(link), :test_failed(link), :alarm_raised(link, :failed_test)]
   expect not rig.driver.has_mismatch()
 
   // Nothing is compared until the card has passed.
-  rig.alter(:b, 100)
-  rig.simulator.route(:b).loses_probes = false
+  rig.alter(link, 100)
+  rig.simulator.route(link).loses_probes = false
   rig.run(200)
-  rig.request_test(:b)
+  rig.request_test(link)
   rig.run(100)
-  rig.alter(:b, 7)
+  rig.alter(link, 7)
   rig.run(100)
-  expect rig.events() == [:test_started(:b), :test_passed(:b), :alarm_cleared(:b, :failed_test)]
-  rig.alter(:b, 1)
-  rig.run(hold)
+  expect rig.events()
+    == [:test_started(link), :test_passed(link), :alarm_cleared(link, :failed_test)]
+  rig.alter(link, 1)
+  rig.run(100)
   expect rig.driver.has_mismatch()
 }
 
@@ -117,6 +120,7 @@ test "a new driver remembers no mismatch" {
   expect rig.driver.has_mismatch()
   rig.restart()
   expect not rig.driver.has_mismatch()
+  standby = rig.driver.standby()
   rig.run(9000)
-  expect rig.events() == [:test_started(:b), :test_passed(:b)]
+  expect rig.events() == [:test_started(standby), :test_passed(standby)]
 }

@@ -48,6 +48,11 @@ pub fn Listener.is_flawless(self) -> Bool {
   @heard > 0 and @skipped == 0 and @repeated == 0 and @silent == 0 and @garbled == 0
 }
 
+// Whether every frame was heard once and in order, though some may have been garbled.
+pub fn Listener.is_unbroken(self) -> Bool {
+  @heard > 0 and @skipped == @garbled and @repeated == 0 and @silent == 0
+}
+
 pub data Rig {
   simulator: Simulator,
   driver: Driver,
@@ -149,6 +154,16 @@ pub fn Rig.latency(self) -> Int? { @sent - 1 - (try @listener.last) }
 // Returns what has been recorded since this was last called.
 pub fn Rig.events(edit self) -> List<Event> {
   replace(edit @logbook.entries, []).map(entry => entry.event)
+}
+
+// Like `events`, but as an operator reads them, without their times or frame numbers.
+pub fn Rig.story(edit self) -> List<Text> {
+  replace(edit @logbook.entries, []).map(entry => {
+    line = "{entry}"
+    text = line.cut_text(" s: ").1 else panic("an entry begins with its time")
+    :switched(switch) = entry.event else return copy text
+    text.replace(" at frame {switch.first_frame}", "")
+  })
 }
 
 // Like `events`, but returns only where each switch went, and why.

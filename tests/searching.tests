@@ -1,0 +1,161 @@
+// The search that follows a mismatch.
+
+import trunks { Settings }
+import ../hardware { Link }
+import ../simulator { Simulator }
+import ./rig { Listener, Rig }
+
+const b_passes: List<Text> = [
+  "the links' audio differs",
+  "loopback test of B started",
+  "loopback test of B passed",
+]
+
+const a_is_caught: List<Text> = [
+  "switched from A to B: the links' audio differs",
+  "loopback test of A started",
+  "loopback test of A failed",
+  "alarm on A: failed its loopback test",
+]
+
+fn run_until_mismatch(edit rig: Rig) {
+  deadline = rig.driver.now + 100
+  while not rig.driver.has_mismatch() {
+    expect rig.driver.now < deadline
+    rig.run(1)
+  }
+}
+
+fn stays_clear(edit rig: Rig, frames: Int) -> Bool {
+  rig.listener = Listener { last: rig.listener.last }
+  rig.run(frames)
+  rig.listener.is_flawless() and rig.listener.heard == frames
+}
+
+test "a bit that sticks in the active card is found, and the calls leave it" {
+  var rig = Rig.settled()
+  rig.simulator.route(:a).stuck_bits = 4
+  rig.run(150)
+  expect rig.story() == b_passes + a_is_caught and not rig.driver.has_mismatch()
+  expect rig.listener.is_unbroken() and rig.listener.garbled < 50
+  expect stays_clear(edit rig, 80_000)
+}
+
+test "a bit that sticks in the standby's card is found without a switch" {
+  var rig = Rig.settled()
+  rig.simulator.route(:b).stuck_bits = 4
+  rig.run(50)
+  expect rig.events()
+    == [:audio_differs, :test_started(:b), :test_failed(:b), :alarm_raised(:b, :failed_test)]
+
+  rig.run(11_950)
+  expect rig.events() == [:test_started(:b), :test_failed(:b)]
+  rig.simulator.route(:b).stuck_bits = 0
+  rig.run(12_000)
+  expect rig.events() == [:test_started(:b), :test_passed(:b), :alarm_cleared(:b, :failed_test)]
+  expect rig.listener.is_flawless()
+}
+
+test "the search waits for a repaired standby to be trusted" {
+  var rig = Rig.settled(Settings { restore_wait: 8000 })
+  rig.simulator.route(:b).cable = :cut
+  rig.run(100)
+  rig.simulator.route(:b).cable = :sound
+  rig.run(1000)
+  _ = rig.events()
+  rig.simulator.route(:a).stuck_bits = 4
+  run_until_mismatch(edit rig)
+  rig.run(7000)
+  expect rig.story() == b_passes and rig.driver.health(:b) is :waiting
+  while rig.driver.health(:b) is :waiting {
+    expect rig.driver.active is :a
+    rig.run(1)
+  }
+
+  expect rig.driver.active is :b
+  rig.run(10)
+  expect rig.story() == ["B is trusted again"] + a_is_caught and rig.listener.is_unbroken()
+}
+
+test "the search waits for a stuck selector, and never tests the card with the calls" {
+  var rig = Rig.settled()
+  rig.simulator.is_selector_stuck = true
+  rig.simulator.route(:a).stuck_bits = 4
+  rig.run(8000)
+  expect rig.story() == b_passes + ["the selector is stuck"] and rig.driver.has_mismatch()
+  rig.simulator.is_selector_stuck = false
+  rig.run(1)
+  expect rig.driver.active is :b
+  rig.run(10)
+  expect rig.story() == a_is_caught and rig.listener.is_unbroken()
+}
+
+test "a driver that starts with the calls on a faulty card moves them" {
+  (settings, frames) = each((Settings {}, 500), (Settings { test_interval: none }, 149))
+  var simulator = Simulator(8, 48), numbers = List<Int>()
+  simulator.route(:a).stuck_bits = 4
+  var rig = Rig.start(simulator, settings)
+  for _ in 0..frames {
+    if rig.step() is :frame(number) { numbers.push(number) }
+  }
+
+  expect rig.driver.active is :b and rig.driver.has_alarm(:a, :failed_test)
+  expect numbers.size == frames - 67 and numbers.last() == numbers[0] + numbers.size - 1
+}
+
+test "a test that was running when the mismatch began clears no card" {
+  var rig = Rig.settled()
+  rig.simulator.route(:a).stuck_bits = 4
+  rig.run(72)
+  rig.request_test(:b)
+  rig.run(8)
+  expect rig.events() == [:test_started(:b), :audio_differs, :test_passed(:b)]
+  rig.run(299)
+  expect rig.events() == []
+  rig.run(50)
+  expect rig.story() == b_passes[1..] + a_is_caught
+}
+
+test "an operator's test clears a card too" {
+  var rig = Rig.settled()
+  rig.request_test(:b)
+  rig.simulator.route(:a).stuck_bits = 4
+  rig.run(307)
+  expect rig.events() == [:test_started(:b), :test_passed(:b), :audio_differs]
+  rig.request_test(:b)
+  rig.run(50)
+  expect rig.story() == b_passes[1..] + a_is_caught
+}
+
+test "a test that's abandoned clears no card, and is run again" {
+  var rig = Rig.settled()
+  rig.simulator.route(:a).stuck_bits = 4
+  run_until_mismatch(edit rig)
+  rig.simulator.route(:a).delay += 1
+  rig.run(300)
+  expect rig.events().has(:test_abandoned(:b)) and rig.driver.active is :a
+  rig.run(50)
+  expect rig.story() == b_passes[1..] + a_is_caught
+}
+
+test "an alarm on the active link is the cause of a switch, and the search carries on from there" {
+  var rig = Rig.settled()
+  rig.simulator.route(:a).stuck_bits = 4
+  run_until_mismatch(edit rig)
+  rig.run(10)
+  rig.simulator.route(:a).cable = :cut
+  rig.run(1)
+  rig.simulator.route(:a).cable = :sound
+  rig.run(100)
+  expect rig.driver.has_alarm(:a, :failed_test) and rig.switches() == [(:b, :alarm(:no_signal))]
+}
+
+test "a mismatch that ends takes its search with it" {
+  var rig = Rig.settled()
+  rig.simulator.is_selector_stuck = true
+  rig.alter(:a, 8)
+  rig.run(9000)
+  rig.simulator.is_selector_stuck = false
+  rig.run(1000)
+  expect rig.story() == b_passes + ["the selector is stuck", "the links' audio agrees again"]
+}
