@@ -16,7 +16,7 @@ fn Driver.compare_copies(edit self) {
 
   if a == b { @tally.note_agreement() } else { @tally.note_difference() }
   if not @has_mismatch() and @tally.differed >= limit {
-    @mismatch = Mismatch()
+    @mismatch = Mismatch(@active)
     @record(:audio_differs)
   } else if @has_mismatch() and @tally.differed == 0 {
     @mismatch = none
@@ -31,7 +31,9 @@ fn Driver.forget_differences(edit self) {
 }
 
 fn Driver.clear_suspect(edit self, link: Link) {
-  if edit @mismatch is some(mismatch) { mismatch.note_test_passed(link) }
+  if edit @mismatch is some(mismatch) and mismatch.note_test_passed(link) {
+    @record(:both_cards_passed)
+  }
 }
 
 fn Driver.is_suspect(self, link: Link) -> Bool {
@@ -40,6 +42,6 @@ fn Driver.is_suspect(self, link: Link) -> Bool {
 
 // A mismatch doesn't say which link is wrong, so it's never worth a frame or a less healthy link.
 fn Driver.reason_from_mismatch(self) -> Cause? {
-  cause = try @mismatch?.reason_to_leave(@active)
+  cause = try @mismatch?.reason_to_move(@standby())
   if @health(@standby()) is :healthy and @is_aligned() { cause } else { none }
 }

@@ -15,7 +15,8 @@ pub type Cause =
   | missing_frame    // It had no alarm, but lacked a frame that the other link had.
   | not_yet_trusted  // It was still waiting after a repair, and the other link was healthy.
   | operator
-  | audio_differs  // In a mismatch, its card was the only one still to be tested.
+  | audio_differs      // In a mismatch, its card was the only one still to be tested.
+  | both_cards_passed  // It only had the calls so that the other card could be tested.
 
 pub data Switch { to: Link, first_frame: FrameNumber, cause: Cause }
 
@@ -35,6 +36,7 @@ pub type Event =
   | test_failed(Link)
   | test_abandoned(Link)  // The calls might need the link.
   | audio_differs         // The driver has a mismatch.
+  | both_cards_passed     // So the mismatch is on a route, and the driver can't tell which.
   | audio_agrees          // The mismatch has ended without a failed test.
 
 pub data Entry {
@@ -79,6 +81,7 @@ fn describe(event: Event) -> Text {
     :test_failed(link) => "loopback test of {link.label} failed"
     :test_abandoned(link) => "loopback test of {link.label} abandoned"
     :audio_differs => "the links' audio differs"
+    :both_cards_passed => "both cards passed, but the links' audio differs"
     :audio_agrees => "the links' audio agrees again"
   }
 }
@@ -90,5 +93,6 @@ fn describe_cause(cause: Cause) -> Str {
     :not_yet_trusted => "not yet trusted"
     :operator => "an operator asked"
     :audio_differs => "the links' audio differs"
+    :both_cards_passed => "both cards passed"
   }
 }

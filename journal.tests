@@ -10,6 +10,7 @@ test switch_line {
   :not_yet_trusted   => "switched from A to B at frame 9: not yet trusted"
   :operator          => "switched from A to B at frame 9: an operator asked"
   :audio_differs     => "switched from A to B at frame 9: the links' audio differs"
+  :both_cards_passed => "switched from A to B at frame 9: both cards passed"
 }
 
 test line {
@@ -23,5 +24,6 @@ test line {
   :test_failed(:b)              => "1.000125 s: loopback test of B failed"
   :test_abandoned(:b)           => "1.000125 s: loopback test of B abandoned"
   :audio_differs                => "1.000125 s: the links' audio differs"
+  :both_cards_passed            => "1.000125 s: both cards passed, but the links' audio differs"
   :audio_agrees                 => "1.000125 s: the links' audio agrees again"
 }

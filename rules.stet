@@ -75,6 +75,9 @@ spec fn is_true_cause(cause: Cause, before: Driver, after: Driver) -> Bool {
     :not_yet_trusted => after.health(before.active) is :waiting
     :operator => false
     :audio_differs => before.is_suspect(before.active) and not before.is_suspect(after.active)
+    :both_cards_passed => before.mismatch is some(mismatch)
+      and not mismatch.has_suspects()
+      and mismatch.return_to == after.active
   }
 }
 

@@ -98,6 +98,7 @@ fn Driver.switch_links(edit self, cause: Cause) {
     :latched => {
       @active = to
       @is_selector_stuck = false
+      if edit @mismatch is some(mismatch) { mismatch.note_switch(cause) }
       @record(:switched(Switch { to, first_frame: @memory.due, cause }))
     }
     :stuck => {

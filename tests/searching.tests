@@ -18,6 +18,16 @@ const a_is_caught: List<Text> = [
   "alarm on A: failed its loopback test",
 ]
 
+const a_passes_too: List<Text> = [
+  "switched from A to B: the links' audio differs",
+  "loopback test of A started",
+  "loopback test of A passed",
+  "both cards passed, but the links' audio differs",
+]
+
+const whole_search: List<Text> =
+  b_passes + a_passes_too + ["switched from B to A: both cards passed"]
+
 fn run_until_mismatch(edit rig: Rig) {
   deadline = rig.driver.now + 100
   while not rig.driver.has_mismatch() {
@@ -158,4 +168,122 @@ test "a mismatch that ends takes its search with it" {
   rig.simulator.is_selector_stuck = false
   rig.run(1000)
   expect rig.story() == b_passes + ["the selector is stuck", "the links' audio agrees again"]
+}
+
+test "if the standby's route is at fault, the calls go back, and the mismatch stands until it's mended" {
+  var rig = Rig.settled()
+  rig.simulator.route(:b).altered_bits = 4
+  rig.run(200)
+  expect rig.story() == whole_search and rig.listener.is_unbroken() and rig.listener.garbled < 100
+  expect stays_clear(edit rig, 80_000) and rig.events() == [] and rig.driver.has_mismatch()
+  expect Link.all.all(link => rig.driver.health(link) is :healthy)
+
+  rig.simulator.route(:b).altered_bits = 0
+  expect stays_clear(edit rig, 8000) and rig.events() == []
+  expect stays_clear(edit rig, 100) and rig.story() == ["the links' audio agrees again"]
+}
+
+test "differences that are half a second apart add up, and are searched" {
+  var rig = Rig.settled()
+  rig.alter(:b, 7)
+  rig.run(4000)
+  rig.alter(:b, 1)
+  rig.run(200)
+  expect rig.story() == whole_search and rig.listener.is_flawless()
+}
+
+test "if the active route is at fault, the calls go back to it, and an operator can move them" {
+  var rig = Rig.settled()
+  rig.simulator.route(:a).altered_bits = 4
+  rig.run(250)
+  expect rig.story() == whole_search
+  rig.run(1000)
+  rig.request_switch(:b)
+  rig.run(1)
+  expect rig.listener.is_unbroken() and stays_clear(edit rig, 80_000)
+  expect rig.story() == ["switched from A to B: an operator asked"] and rig.driver.has_mismatch()
+}
+
+// B's route is at fault, and both cards have just passed. The calls are still on B.
+fn about_to_return() -> Rig {
+  var rig = Rig.settled(Settings { restore_wait: 1000 })
+  rig.simulator.route(:b).altered_bits = 4
+  rig.run(80)
+  expect rig.story() == b_passes + a_passes_too
+  rig
+}
+
+test "the return waits until the first link is trusted, and for a stuck selector" {
+  var rig = about_to_return()
+  rig.blink(:a)
+  rig.run(700)
+  expect rig.switches() == [] and rig.driver.health(:a) is :waiting
+  rig.simulator.is_selector_stuck = true
+  rig.run(200)
+  expect rig.events() == [:trusted(:a), :selector_stuck]
+  rig.simulator.is_selector_stuck = false
+  rig.run(1)
+  expect rig.switches() == [(:a, :both_cards_passed)] and rig.listener.is_unbroken()
+}
+
+test "the calls only go back once, even if that was for another reason" {
+  var rig = about_to_return()
+  if each(false, true) { rig.blink(:b) }
+  rig.run(1500)
+  expect rig.driver.active is :a
+  _ = rig.events()
+  rig.blink(:a)
+  rig.run(1500)
+  expect rig.switches() == [(:b, :alarm(:no_signal))] and rig.driver.health(:a) is :healthy
+}
+
+test "a mismatch that ends takes its return with it" {
+  var rig = about_to_return()
+  rig.simulator.route(:b).altered_bits = 0
+  rig.simulator.is_selector_stuck = true
+  rig.run(8200)
+  rig.simulator.is_selector_stuck = false
+  rig.run(100)
+  expect rig.events() == [:selector_stuck, :audio_agrees]
+}
+
+test "a request that moves nothing doesn't stop the return" {
+  var rig = about_to_return()
+  rig.request_switch(:b)
+  expect rig.request_switch(:a) fails :not_aligned
+  rig.simulator.is_selector_stuck = true
+  rig.run(100)
+  expect rig.request_switch(:a) fails :selector_stuck
+  rig.simulator.is_selector_stuck = false
+  rig.run(1)
+  expect rig.switches() == [(:a, :both_cards_passed)]
+}
+
+// A's route is at fault, and the search is waiting for B to rest after a test.
+fn about_to_search() -> Rig {
+  var rig = Rig.settled(Settings { restore_wait: 0 })
+  rig.request_test(:b)
+  rig.simulator.route(:a).altered_bits = 4
+  rig.run(100)
+  expect rig.events() == [:test_started(:b), :test_passed(:b), :audio_differs]
+  rig
+}
+
+test "an operator's switches don't stop the search, but do stop the return" {
+  var rig = about_to_search()
+  rig.request_switch(:b)
+  rig.request_switch(:a)
+  rig.run(1000)
+  expect rig.story()[2..] == b_passes[1..] + a_passes_too and rig.driver.active is :b
+}
+
+test "if the search ends on the link where it began, there's no return, then or later" {
+  var rig = about_to_search()
+  rig.blink(:a)
+  rig.run(700)
+  expect rig.logbook.entries.last()?.event == :both_cards_passed
+  expect rig.switches() == [(:b, :alarm(:no_signal)), (:a, :audio_differs)]
+  rig.blink(:a)
+  rig.run(700)
+  expect rig.switches() == [(:b, :alarm(:no_signal))]
 }
