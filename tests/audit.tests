@@ -4,10 +4,12 @@
 import trunks { Played }
 import ../hardware { FrameNumber, Link }
 import ../journal { Alarm }
+import ./mismatch_model { MismatchModel }
 import ./rig { Rig }
 
 pub type Audit {
   recorded_link: Link,
+  pub readonly model: MismatchModel,
   next_number: FrameNumber? = none,
   pause_left: Int = 0,
   extra_pause: Int = 0,              // How much longer this pause may be, because of a late call.
@@ -19,7 +21,9 @@ pub type Audit {
 }
 
 // Make a new one for each driver.
-pub fn Audit.new(rig: Rig) -> Audit { Audit { recorded_link: rig.simulator.selected } }
+pub fn Audit.new(rig: Rig) -> Audit {
+  Audit { recorded_link: rig.simulator.selected, model: MismatchModel(rig.simulator.selected) }
+}
 
 pub fn Audit.service(edit self, edit rig: Rig) -> Played {
   before = rig.simulator.selected
@@ -34,6 +38,7 @@ pub fn Audit.service(edit self, edit rig: Rig) -> Played {
 
   if played is :lost(_) { @misses += 1 }
   @check_tests(rig)
+  @check_search(rig, was_aligned, has_switched: after != before)
   @read_journal(edit rig)
   @check_order(played)
   for link in Link.all { @check_wait(rig, link) }
@@ -74,6 +79,20 @@ fn Audit.check_tests(edit self, rig: Rig) {
       }
       else => {}
     }
+  }
+}
+
+// The search may only wait for what the rules make it wait for.
+fn Audit.check_search(edit self, rig: Rig, was_aligned: Bool, has_switched: Bool) {
+  @model.check(rig)
+  if not rig.driver.has_mismatch() or not rig.driver.is_aligned() { return }
+  standby = rig.driver.standby()
+  if @model.is_suspect(standby) and rig.driver.health(rig.driver.active) is :healthy {
+    expect rig.driver.now <= @testable_from[Int(standby)]
+  }
+
+  if @model.wanted_switch() is not none and was_aligned and not has_switched {
+    expect rig.driver.health(standby) is not :healthy or rig.simulator.is_selector_stuck
   }
 }
 

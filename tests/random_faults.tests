@@ -2,7 +2,7 @@
 // panics if the calls ever meet a loopback.
 
 import random
-import trunks { ErrorLimits, Settings }
+import trunks { Driver, ErrorLimits, Positive, Settings }
 import ../hardware { FrameNumber, Link }
 import ../simulator { Cable, Route, Simulator }
 import ./audit { Audit }
@@ -17,7 +17,7 @@ type Run {
   most_owed: Int,  // How far behind the driver may get, in calls. With 1, it's always on time.
   target_owed: Int = 0,
   sent_as: Map<FrameNumber, List<Int>> = Map(),  // Which of the far end's frames had each number.
-  stuck_bits: [List<u8>; 2] = [[0], [0]],        // All that each card has had.
+  set_bits: [List<u8>; 2] = [[0], [0]],  // All that each link's route and card have set together.
 }
 
 // Draws `max_skew`, how late the calls may be, and a skew that leaves just room for that, or more.
@@ -55,10 +55,10 @@ fn Run.step(edit self) {
   }
 }
 
-// Whether the operators heard a frame that was sent with this number, as the selected card gave it.
+// Whether the operators heard a frame that was sent with this number, as the selected link gave it.
 fn Run.was_heard(self, number: FrameNumber) -> Bool {
   frames = @sent_as.get(number) else return false
-  frames.any(n => @stuck_bits[Int(@rig.simulator.selected)].any(bits => {
+  frames.any(n => @set_bits[Int(@rig.simulator.selected)].any(bits => {
     var samples = voice(n)
     for edit sample in samples { sample |= bits }
     samples == @rig.simulator.heard
@@ -84,6 +84,14 @@ fn Run.disturb(edit self, link: Link) {
   }
 }
 
+fn Run.any_bit(edit self) -> u8 { u8(1 << @rng.below(8)) }
+
+fn Run.garble(edit self, link: Link, bits: u8, is_in_card: Bool) {
+  edit route = @rig.simulator.route(link)
+  if is_in_card { route.stuck_bits = bits } else { route.altered_bits = bits }
+  @set_bits[Int(link)].push(route.stuck_bits | route.altered_bits)
+}
+
 fn Run.restart(edit self) {
   @rig.restart()
   @audit = Audit(@rig)
@@ -91,7 +99,7 @@ fn Run.restart(edit self) {
 
 fn Run.do_anything(edit self) {
   link = @any_link()
-  match @rng.below(24) {
+  match @rng.below(25) {
     0..=3 => @rig.request_switch(link) catch _ {}
     4..=6 => @rig.request_test(link) catch _ {}
     7 => @rig.simulator.is_selector_stuck = @rng.below(3) == 0
@@ -101,12 +109,11 @@ fn Run.do_anything(edit self) {
       @rig.simulator.next_number +%= u16.wrap(@rng.below(2 * reach + 1) - reach)
     }
     11 => @rig.simulator.route(link).loses_probes = @rng.below(2) == 0
-    12 => {
-      bits = if @rng.below(2) == 0 { u8(0) } else { u8(1 << @rng.below(8)) }
-      @rig.simulator.route(link).stuck_bits = bits
-      @stuck_bits[Int(link)].push(bits)
+    12 | 13 => {
+      bits = if @rng.below(2) == 0 { u8(0) } else { @any_bit() }
+      @garble(link, bits, is_in_card: @rng.below(2) == 0)
     }
-    13 => @restart()
+    14 => @restart()
     else => @disturb(link)
   }
 }
@@ -129,6 +136,7 @@ test "on sound links, late calls and requests raise no alarm and can't be heard"
 
     run.wait(200)
     expect run.audit.alarms == [0, 0] and run.audit.misses == 0 and run.rig.listener.is_flawless()
+    expect run.audit.model.mismatches == 0
     run.restart()
   }
 }
@@ -189,7 +197,7 @@ test "nothing that happens to one link at a time can be heard" (seed: u32) {
     expect run.audit.alarms[Int(victim.other())] == 0
   }
 
-  expect run.rig.listener.is_flawless()
+  expect run.rig.listener.is_flawless() and run.audit.model.mismatches == 0
 }
 
 test "the rules hold whatever fails, and the audio returns after the repairs" (seed: u32) {
@@ -212,4 +220,87 @@ test "the rules hold whatever fails, and the audio returns after the repairs" (s
   rig.run(1200)
   expect rig.listener.is_flawless() and rig.listener.heard == 1200
   expect Link.all.all(link => rig.driver.health(link) is :healthy)
+}
+
+// Draws the settings that a search depends on, and leaves the links at any point of a test or a
+// rest.
+fn Run.before_garbling(seed: u32) -> Run {
+  intervals: [Int?; 4] = [none, 1, 1 + Int(seed) / 12 % 600, 1_000_000]
+  test_interval = intervals[seed % 4].map(interval => Positive(interval))
+  mismatch_limit = [1, 8, 1 + Int(seed) / 12 % 50][seed % 3]
+  var run = Run(seed, Settings { ..quick, test_interval, mismatch_limit })
+  for _ in 0..run.rng.below(4) {
+    run.wait(run.rng.below(300))
+    run.rig.request_switch(run.any_link()) catch _ {}
+    run.rig.request_test(run.rig.driver.standby()) catch _ {}
+  }
+
+  run
+}
+
+// Runs until this is so, which has to be within this many frames.
+fn Run.wait_until(edit self, frames: Int, is_done: fn(Driver) -> Bool) {
+  deadline = @rig.driver.now + frames
+  while not is_done(@rig.driver) {
+    expect @rig.driver.now < deadline
+    @step()
+  }
+}
+
+test "within 1,000 frames of a mismatch, a faulty card has failed and lost the calls" (seed: u32) {
+  set_time_limit(120s)
+  var run = Run.before_garbling(seed)
+  faulty = run.any_link()
+  run.garble(faulty, run.any_bit(), is_in_card: true)
+
+  // A routine test may find it first.
+  run.wait_until(400, driver => driver.has_mismatch() or driver.has_alarm(faulty, :failed_test))
+  run.wait_until(1000, driver => driver.has_alarm(faulty, :failed_test))
+  expect run.rig.driver.active != faulty
+  garbled = run.rig.listener.garbled
+  run.wait(600)
+  expect run.rig.listener.garbled == garbled and not run.rig.driver.has_mismatch()
+  expect run.audit.alarms[Int(faulty.other())] == 0
+  expect run.audit.misses == 0 and run.rig.listener.silent == 0
+}
+
+test "a route that alters the audio fails no link, loses no frame and moves no calls for good" (
+  seed: u32,
+) {
+  set_time_limit(120s)
+  var run = Run.before_garbling(seed)
+  first_link = run.rig.driver.active
+  run.garble(run.any_link(), run.any_bit(), is_in_card: false)
+  run.wait_until(400, driver => driver.has_mismatch())
+  run.wait(1500)
+  expect run.rig.driver.active == first_link and run.rig.driver.has_mismatch()
+  expect Link.all.all(link => not run.audit.model.is_suspect(link))
+  expect run.audit.alarms == [0, 0] and run.audit.misses == 0 and run.rig.listener.silent == 0
+}
+
+test "a search follows its rules through requests, short faults and a stuck selector" (seed: u32) {
+  set_time_limit(120s)
+  var run = Run.before_garbling(seed)
+  altered = run.any_link()
+  run.garble(altered, run.any_bit(), is_in_card: false)
+  for _ in 0..12 {
+    link = run.any_link()
+    match run.rng.below(7) {
+      0 => run.rig.request_switch(link) catch _ {}
+      1 => run.rig.request_test(link) catch _ {}
+      2 => run.rig.simulator.is_selector_stuck = run.rng.below(2) == 0
+      3 => run.rig.simulator.route(link).loses_probes = run.rng.below(3) == 0
+      4 => {
+        run.rig.simulator.route(link).cable = :cut
+        run.wait(2)
+        run.rig.simulator.route(link).cable = :sound
+      }
+      else => run.rig.simulator.route(link).frames_to_damage = 1
+    }
+
+    run.wait(run.rng.below([30, 400][run.rng.below(2)]))
+  }
+
+  run.garble(altered, 0, is_in_card: false)
+  run.wait_until(9000, driver => not driver.has_mismatch())
 }

@@ -53,6 +53,18 @@ pub fn Listener.is_unbroken(self) -> Bool {
   @heard > 0 and @skipped == @garbled and @repeated == 0 and @silent == 0
 }
 
+// Keeps the two copies that the selector was last fed.
+pub data Tap { a: Samples = hardware.silence, b: Samples = hardware.silence }
+
+Tap is Selector {
+  forward position, select
+
+  fn play(edit self, a: Samples, b: Samples) {
+    self = Tap { a, b }
+    Selector.play(a, b)
+  }
+}
+
 pub data Rig {
   simulator: Simulator,
   driver: Driver,
@@ -61,6 +73,7 @@ pub data Rig {
   calls_owed: Int = 0,  // The ticks that the driver hasn't been called for yet.
   listener: Listener = Listener {},
   logbook: Logbook = Logbook {},
+  tap: Tap = Tap {},
 }
 
 // Starts a driver on lines that have been up for a while.
@@ -102,7 +115,10 @@ pub fn Rig.send(edit self) {
 }
 
 pub fn Rig.service(edit self) -> Played {
-  played = with Cards, Selector = edit @simulator, Journal = edit @logbook { @driver.service() }
+  played = with Cards, Selector = edit @simulator, Journal = edit @logbook {
+    with Selector = edit @tap { @driver.service() }
+  }
+
   @calls_owed -= 1
   @listener.hear(@simulator.heard)
   expect (played is :frame(_)) == (@simulator.heard != hardware.silence)
