@@ -9,6 +9,23 @@ pub fn Driver.has_mismatch(self) -> Bool { @mismatch is not none }
 
 // Call it for a frame that has just been played.
 fn Driver.compare_copies(edit self) {
+  spec memory = old @memory
+  spec is_same = memory.get(:a, memory.due) == memory.get(:b, memory.due)
+  spec has_both = memory.has_due_frame(:a) and memory.has_due_frame(:b)
+
+  claim counts_frame(old self, self, has_both, is_same)
+  claim if mismatch_follows_count(old self) { mismatch_follows_count(self) }
+
+  // Links that carry the same samples never get a mismatch, and nor does a missing frame cause one.
+  claim if mismatch_follows_count(old self) and (is_same or not has_both) {
+    (old self).has_mismatch() or not @has_mismatch()
+  }
+
+  // A new mismatch suspects both cards, and no link's alarms or wait are touched.
+  claim (old self).has_mismatch() or not @has_mismatch() or (@is_suspect(:a) and @is_suspect(:b))
+  claim identical(@monitors, old @monitors)
+  claim not has_recorded_switch() and not has_realigned()
+
   limit = @settings.mismatch_limit else return
   if @has_failed_test(:a) or @has_failed_test(:b) { return }
   a = @memory.get(:a, @memory.due) else return

@@ -74,11 +74,24 @@ spec fn is_true_cause(cause: Cause, before: Driver, after: Driver) -> Bool {
       and after.health(before.active) is :healthy | :waiting
     :not_yet_trusted => after.health(before.active) is :waiting
     :operator => false
-    :audio_differs => before.is_suspect(before.active) and not before.is_suspect(after.active)
-    :both_cards_passed => before.mismatch is some(mismatch)
-      and not mismatch.has_suspects()
-      and mismatch.return_to == after.active
+    :audio_differs | :both_cards_passed => are_both_healthy(after) and search_wants(before, cause)
   }
+}
+
+// Whether a search is waiting to move the calls for this cause.
+spec fn search_wants(driver: Driver, cause: Cause) -> Bool {
+  standby = driver.active.other()
+  driver.mismatch is some(mismatch)
+    and not mismatch.is_suspect(standby)
+    and if mismatch.is_suspect(driver.active) {
+      cause is :audio_differs
+    } else {
+      cause is :both_cards_passed and mismatch.return_to == standby
+    }
+}
+
+spec fn are_both_healthy(driver: Driver) -> Bool {
+  driver.health(:a) is :healthy and driver.health(:b) is :healthy
 }
 
 // `is_under_test` says which cards have been left in loopback.
@@ -110,7 +123,12 @@ spec fn leaves_standby_untested(driver: Driver, now: Int) -> Bool {
   driver.settings.test_interval is not none
     and driver.last_tests[Int(standby)].verdict is none
     and driver.last_tests[Int(driver.active)].verdict is none
-    and may_test_standby(driver)
+    and could_start_test(driver, now)
+}
+
+spec fn could_start_test(driver: Driver, now: Int) -> Bool {
+  standby = driver.active.other()
+  may_test_standby(driver)
     and not is_too_soon(driver, standby, now)
     and not driver.is_under_test(standby)
 }
@@ -279,4 +297,45 @@ spec fn keeps_wait(before: Driver, after: Driver, link: Link) -> Bool {
     left == max(before.monitors[Int(link)].wait_left - 1, 0)
       and (after.health(link) is :healthy) == (left == 0)
   }
+}
+
+spec fn has_played_from_both(before: DelayMemory, played: Played) -> Bool {
+  played is :frame(_) and has_frame_in_time(before, :a) and has_frame_in_time(before, :b)
+}
+
+spec fn has_failed_card(driver: Driver) -> Bool {
+  driver.last_tests[0].verdict is :failed or driver.last_tests[1].verdict is :failed
+}
+
+// Each frame that differs is counted, and the count returns to zero when 8,000 in a row agree. A
+// frame that isn't compared counts neither way.
+spec fn counts_frame(before: Driver, after: Driver, has_both: Bool, is_same: Bool) -> Bool {
+  was = before.tally
+  now = after.tally
+  if has_failed_card(after) {
+    true  // See `mismatch_follows_count`.
+  } else if not has_both or before.settings.mismatch_limit is none {
+    now.differed == was.differed and now.agreed == was.agreed
+  } else if is_same {
+    now.agreed == was.agreed + 1
+      and now.differed == if now.agreed >= 8000 { 0 } else { was.differed }
+  } else {
+    now.agreed == 0 and now.differed == was.differed + 1
+  }
+}
+
+// There's a mismatch just while the count is at its limit or past it, and a failed test keeps the
+// count at zero.
+spec fn mismatch_follows_count(driver: Driver) -> Bool {
+  count = driver.tally.differed
+  driver.has_mismatch() == (driver.settings.mismatch_limit is some(limit) and count >= limit)
+    and (count == 0 or not has_failed_card(driver))
+}
+
+// A request neither starts nor ends a mismatch, and clears no card.
+spec fn keeps_search(before: Driver, after: Driver) -> Bool {
+  identical(after.tally, before.tally)
+    and after.last_tests == before.last_tests
+    and after.has_mismatch() == before.has_mismatch()
+    and every link: Link { after.is_suspect(link) == before.is_suspect(link) }
 }

@@ -25,6 +25,7 @@ pub fn Driver.request_test(edit self, link: Link) fails Refusal
   claim @phase == old @phase and identical(@monitors, old @monitors) and @settings == old @settings
   claim @active == old @active and not has_recorded_switch() and follows_loopbacks(old self, self)
   claim spaces_tests(old self, self) and @now == old @now
+  claim keeps_search(old self, self)
 
   if link == @active { fail :carries_calls }
   if @is_under_test(link) { fail :under_test }
@@ -98,6 +99,10 @@ fn Driver.send_probe(edit self) {
 }
 
 fn Driver.judge_test(edit self) {
+  claim identical(@mismatch, old @mismatch) or @streams[Int(@standby())].newest is none
+  claim identical(@tally, old @tally) or has_failed_card(self)
+  claim if mismatch_follows_count(old self) { mismatch_follows_count(self) }
+
   verdict = @loopback?.verdict() else return
   link = @standby()
   @end_loopback()

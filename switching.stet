@@ -34,6 +34,7 @@ pub fn Driver.request_switch(edit self, to: Link) fails Refusal
   claim identical(@monitors, old @monitors) and @settings == old @settings
   claim follows_selector(old self, self) and follows_loopbacks(old self, self)
   claim spaces_tests(old self, self) and @now == old @now
+  claim keeps_search(old self, self)
 
   if to == @active { return }
 
@@ -53,6 +54,16 @@ pub fn Driver.request_switch(edit self, to: Link) fails Refusal
 }
 
 fn Driver.reason_to_switch(self) -> Cause? {
+  // A search moves the calls just when the standby is healthy and the links are aligned, unless
+  // there's another reason to.
+  claim if result is some(cause) and cause is :audio_differs | :both_cards_passed {
+    search_wants(self, cause) and are_both_healthy(self) and @is_aligned()
+  }
+
+  claim if search_wants(self, :audio_differs) or search_wants(self, :both_cards_passed) {
+    result is not none or @health(@standby()) is not :healthy or not @is_aligned()
+  }
+
   standby = @standby()
   if @phase is not :playing or not @memory.has_due_frame(standby) { return none }
   if @health(standby) is :failed and @health(@active) is not :failed { return none }

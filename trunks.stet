@@ -105,6 +105,7 @@ pub fn Driver.start(settings: Settings = Settings {}) -> Driver
   claim Cards.start_loopback never called and Cards.send_probe never called
   claim Selector.select never called and Selector.play never called
   claim result.settings == settings and result.phase is :searching and is_empty(result.memory)
+  claim not result.has_mismatch() and result.tally.differed == 0 and mismatch_follows_count(result)
 
   for link in Link.all {
     Cards.end_loopback(link)  // An earlier driver may have stopped in the middle of a test.
@@ -208,6 +209,15 @@ pub fn Driver.service(edit self) -> Played uses hardware.Cards, hardware.Selecto
   // Until the driver has its first verdict, the standby is tested as soon as that allows.
   claim not leaves_standby_untested(self, old @now)
 
+  // So is a standby that a mismatch has made suspect.
+  claim if @is_suspect(@standby()) { not could_start_test(self, old @now) }
+
+  // The two copies of a played frame are compared, and there's a mismatch just while enough differ.
+  claim last Selector.play(a, b) returned _
+    and counts_frame(old self, self, has_played_from_both(old @memory, result), a == b)
+
+  claim if mismatch_follows_count(old self) { mismatch_follows_count(self) }
+
   // The calls and a loopback never meet.
   claim before Cards.start_loopback(link) {
     (link == old @active) == (Selector.select returned :latched)
@@ -236,6 +246,9 @@ pub fn Driver.service(edit self) -> Played uses hardware.Cards, hardware.Selecto
   @supervise(:a)
   @supervise(:b)
   first_link = @active
+
+  // A link whose test has just ended isn't aligned, so a search only acts on earlier verdicts.
+  prove identical(@mismatch, old @mismatch) or @streams[Int(@standby())].newest is none
   if @reason_to_switch() is some(cause) { @switch_links(cause) }
 
   // If only the standby has the frame, a failed link has just been refused a switch.
@@ -246,6 +259,11 @@ pub fn Driver.service(edit self) -> Played uses hardware.Cards, hardware.Selecto
   // A switch always plays the frame that it was made for.
   if @active == first_link { @realign_if_needed() }
   played = @play()
+  prove if played is :frame(_) {
+    @memory.has_due_frame(:a) == has_frame_in_time(old @memory, :a)
+      and @memory.has_due_frame(:b) == has_frame_in_time(old @memory, :b)
+  }
+
   if played is :frame(_) { @compare_copies() }
   @end_frame()
   @continue_testing()
