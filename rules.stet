@@ -308,13 +308,12 @@ spec fn has_failed_card(driver: Driver) -> Bool {
 }
 
 // Each frame that differs is counted, and the count returns to zero when 8,000 in a row agree. A
-// frame that isn't compared counts neither way.
+// frame that isn't compared counts neither way. `mismatch_follows_count` covers a failed card.
 spec fn counts_frame(before: Driver, after: Driver, has_both: Bool, is_same: Bool) -> Bool {
   was = before.tally
   now = after.tally
-  if has_failed_card(after) {
-    true  // See `mismatch_follows_count`.
-  } else if not has_both or before.settings.mismatch_limit is none {
+  if has_failed_card(after) { return true }
+  if not has_both or before.settings.mismatch_limit is none {
     now.differed == was.differed and now.agreed == was.agreed
   } else if is_same {
     now.agreed == was.agreed + 1
