@@ -38,6 +38,8 @@ pub type Event =
   | audio_differs         // The driver has a mismatch.
   | both_cards_passed     // So the mismatch is on a route, and the driver can't tell which.
   | audio_agrees          // The mismatch has ended without a failed test.
+  | locked_out(Link)
+  | released(Link)
 
 pub data Entry {
   at: Size,  // In frames since the driver started.
@@ -83,6 +85,8 @@ fn describe(event: Event) -> Text {
     :audio_differs => "the links' audio differs"
     :both_cards_passed => "both cards passed, but the links' audio differs"
     :audio_agrees => "the links' audio agrees again"
+    :locked_out(link) => "{link.label} is locked out"
+    :released(link) => "{link.label} is released"
   }
 }
 

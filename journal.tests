@@ -26,4 +26,6 @@ test line {
   :audio_differs                => "1.000125 s: the links' audio differs"
   :both_cards_passed            => "1.000125 s: both cards passed, but the links' audio differs"
   :audio_agrees                 => "1.000125 s: the links' audio agrees again"
+  :locked_out(:b)               => "1.000125 s: B is locked out"
+  :released(:a)                 => "1.000125 s: A is released"
 }

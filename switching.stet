@@ -36,6 +36,7 @@ pub fn Driver.request_switch(edit self, to: Link) fails Refusal
   claim spaces_tests(old self, self) and @now == old @now
   claim keeps_search(old self, self)
 
+  if @is_locked_out(to) { fail :locked_out }
   if to == @active { return }
 
   // The signal may have gone since the alarms were last worked out.

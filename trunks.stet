@@ -5,7 +5,7 @@
 
 pub module
 
-part comparing, realigning, rules, self_test, switching
+part comparing, lockout, realigning, rules, self_test, switching
 
 import ./backlog { Backlog, Ticks }
 import ./delay_memory { DelayMemory }
@@ -65,6 +65,7 @@ pub table Refusal | label: Str {
   carries_calls   | "the link is carrying the calls"
   standby_needed  | "the other link isn't fit to carry the calls alone"
   tested_recently | "the link was tested too recently"
+  locked_out      | "the link is locked out"
 }
 
 pub Refusal is Shown {
@@ -93,6 +94,7 @@ pub unique type Driver {
   test_ends: [Size?; 2] = [none; 2],  // When each link last left loopback, with a verdict or not.
   tally: Tally = Tally(),
   mismatch: Mismatch? = none,
+  lockouts: [Bool; 2] = [false; 2],
   pub readonly now: Size = 0,  // In frames since the driver started.
 }
 

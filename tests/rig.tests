@@ -164,6 +164,14 @@ pub fn Rig.request_test(edit self, link: Link) {
   with Cards = edit @simulator, Journal = edit @logbook { @driver.request_test(link) }
 }
 
+pub fn Rig.lock_out(edit self, link: Link) {
+  with Journal = edit @logbook { @driver.lock_out(link) }
+}
+
+pub fn Rig.release(edit self, link: Link) {
+  with Journal = edit @logbook { @driver.release(link) }
+}
+
 // How many frames it takes for audio to get from the far end to the operators.
 pub fn Rig.latency(self) -> Int? { @sent - 1 - (try @listener.last) }
 

@@ -1,0 +1,21 @@
+// Takes a link out of service while a technician works on it.
+
+part of trunks
+
+// Locks out the standby, whatever its health, until it's released. It does nothing if the standby
+// is locked out already. Call it between calls of `service`.
+pub fn Driver.lock_out(edit self, link: Link) fails Refusal uses journal.Journal {
+  if link == @active { fail :carries_calls }
+  if @is_locked_out(link) { return }
+  @lockouts[Int(link)] = true
+  @record(:locked_out(link))
+}
+
+// Ends a link's lockout, if it has one. Call it between calls of `service`.
+pub fn Driver.release(edit self, link: Link) uses journal.Journal {
+  if not @is_locked_out(link) { return }
+  @lockouts[Int(link)] = false
+  @record(:released(link))
+}
+
+pub fn Driver.is_locked_out(self, link: Link) -> Bool { @lockouts[Int(link)] }

@@ -1,0 +1,72 @@
+// Locking a link out for maintenance, while the other one carries the calls.
+
+import trunks { Settings }
+import ../hardware { Link }
+import ./rig { Rig }
+
+fn answer_to_switch(edit rig: Rig, to: Link) -> Text {
+  rig.request_switch(to) catch refusal { return "{refusal}" }
+  "granted"
+}
+
+fn locked_out_links(rig: Rig) -> List<Link> {
+  Link.all.filter(link => rig.driver.is_locked_out(link))
+}
+
+test "only the standby can be locked out, and it's refused the calls until it's released" {
+  var rig = Rig.settled()
+  expect rig.lock_out(:a) fails :carries_calls
+  rig.lock_out(:b)
+  rig.lock_out(:b)
+  rig.release(:a)
+  expect rig.story() == ["B is locked out"] and locked_out_links(rig) == [:b]
+  rig.run(100)
+  expect answer_to_switch(edit rig, :b) == "the link is locked out"
+
+  rig.release(:b)
+  expect rig.story() == ["B is released"] and locked_out_links(rig) == []
+  rig.run(100)
+  expect rig.driver.active is :a and answer_to_switch(edit rig, :b) == "granted"
+  rig.run(100)
+  expect rig.listener.is_flawless()
+}
+
+test "a test that's running goes on through a lockout" {
+  var rig = Rig.settled()
+  rig.request_test(:b)
+  rig.run(2)
+  rig.lock_out(:b)
+  expect rig.request_switch(:b) fails :locked_out
+  rig.run(10)
+  expect rig.events() == [:test_started(:b), :locked_out(:b), :test_passed(:b)]
+  expect rig.listener.is_flawless()
+}
+
+test "a locked-out link's alarms and wait go on, and a release doesn't shorten the wait" {
+  var rig = Rig.settled(Settings { restore_wait: 8000 })
+  rig.lock_out(:b)
+  rig.simulator.route(:b).cable = :cut
+  rig.run(1000)
+  expect rig.story() == ["B is locked out", "alarm on B: no signal", "alarm on B: no frames"]
+  expect rig.request_switch(:b) fails :locked_out
+
+  rig.simulator.route(:b).cable = :sound
+  rig.run(4000)
+  rig.release(:b)
+  expect answer_to_switch(edit rig, :b) == "the link is still waiting after a repair"
+  rig.run(4000)
+  expect not rig.events().has(:trusted(:b))
+  rig.run(100)
+  expect rig.story() == ["B is trusted again"] and answer_to_switch(edit rig, :b) == "granted"
+  rig.run(100)
+  expect rig.listener.is_flawless()
+}
+
+test "a new driver remembers no lockout" {
+  var rig = Rig.settled()
+  rig.lock_out(:b)
+  rig.restart()
+  expect locked_out_links(rig) == []
+  rig.run(100)
+  expect rig.events() == [:test_started(:b), :test_passed(:b)]
+}
