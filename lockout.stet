@@ -19,3 +19,5 @@ pub fn Driver.release(edit self, link: Link) uses journal.Journal {
 }
 
 pub fn Driver.is_locked_out(self, link: Link) -> Bool { @lockouts[Int(link)] }
+
+fn Driver.has_lockout(self) -> Bool { @is_locked_out(:a) or @is_locked_out(:b) }

@@ -57,7 +57,8 @@ fn Driver.is_resting(self, link: Link) -> Bool {
 }
 
 fn Driver.is_test_due(self) -> Bool {
-  if @is_suspect(@standby()) { return true }
+  if @is_locked_out(@standby()) { return false }
+  if @is_suspect(@standby()) and not @has_lockout() { return true }
   last = @last_tests[Int(@standby())]
   if last.verdict is :failed { return @now - last.at >= retest_interval }
   interval = @settings.test_interval else return false

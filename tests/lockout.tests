@@ -70,3 +70,59 @@ test "a new driver remembers no lockout" {
   rig.run(100)
   expect rig.events() == [:test_started(:b), :test_passed(:b)]
 }
+
+test "a locked-out link gets no routine test until its release, but an operator may test it" {
+  var rig = Rig.settled(Settings { test_interval: 2000 })
+  rig.lock_out(:b)
+  rig.run(10_000)
+  expect rig.events() == [:locked_out(:b)]
+  rig.request_test(:b)
+  rig.run(10)
+  expect rig.events() == [:test_started(:b), :test_passed(:b)]
+  rig.run(10_000)
+  expect rig.events() == []
+
+  rig.release(:b)
+  rig.run(1)
+  expect rig.events() == [:released(:b), :test_started(:b)] and rig.listener.is_flawless()
+}
+
+test "a locked-out link isn't tested again after a failed test until its release" {
+  var rig = Rig.settled()
+  rig.simulator.route(:b).stuck_bits = 4
+  rig.run(100)
+  expect rig.events().has(:test_failed(:b))
+  rig.lock_out(:b)
+  rig.simulator.route(:b).stuck_bits = 0
+  rig.run(24_000)
+  expect rig.events() == [:locked_out(:b)] and rig.driver.health(:b) is :failed
+
+  rig.release(:b)
+  rig.run(100)
+  expect rig.events().has(:test_passed(:b)) and rig.driver.health(:b) is :waiting
+  expect rig.listener.is_flawless()
+}
+
+test "a new driver's first test waits for a release" {
+  var rig = Rig.settled()
+  rig.restart()
+  rig.lock_out(:b)
+  rig.run(1000)
+  rig.release(:b)
+  rig.run(10)
+  expect rig.events() == [:locked_out(:b), :released(:b), :test_started(:b), :test_passed(:b)]
+}
+
+test "a release doesn't shorten a link's rest between tests" {
+  var rig = Rig.settled(Settings { test_interval: 1 })
+  rig.lock_out(:b)
+  rig.run(400)
+  rig.request_test(:b)
+  rig.run(8)
+  expect rig.events().last() == :test_passed(:b) and rig.request_test(:b) fails :tested_recently
+  rig.release(:b)
+  rig.run(299)
+  expect rig.events() == [:released(:b)]
+  rig.run(1)
+  expect rig.events() == [:test_started(:b)]
+}

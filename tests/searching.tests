@@ -287,3 +287,39 @@ test "if the search ends on the link where it began, there's no return, then or 
   rig.run(700)
   expect rig.switches() == [(:b, :alarm(:no_signal))]
 }
+
+test "a mismatch is recorded in a lockout, and searched after the release" {
+  var rig = Rig.settled()
+  rig.lock_out(:b)
+  rig.simulator.route(:b).altered_bits = 4
+  rig.run(4000)
+  expect rig.story() == ["B is locked out", "the links' audio differs"]
+  expect rig.driver.has_mismatch() and rig.listener.is_flawless()
+
+  rig.release(:b)
+  rig.run(150)
+  expect rig.story() == ["B is released"] + whole_search[1..] and rig.listener.is_unbroken()
+}
+
+test "an operator's test clears a locked-out card, but the calls only move after the release" {
+  var rig = Rig.settled()
+  rig.lock_out(:b)
+  rig.simulator.route(:a).stuck_bits = 4
+  run_until_mismatch(edit rig)
+  rig.request_test(:b)
+  rig.run(2000)
+  expect rig.story() == ["B is locked out"] + b_passes
+  rig.release(:b)
+  rig.run(20)
+  expect rig.story() == ["B is released"] + a_is_caught and rig.listener.is_unbroken()
+}
+
+test "the return waits for a release" {
+  var rig = about_to_return()
+  rig.lock_out(:a)
+  rig.run(2000)
+  expect rig.switches() == []
+  rig.release(:a)
+  rig.run(1)
+  expect rig.switches() == [(:a, :both_cards_passed)] and rig.listener.is_unbroken()
+}
