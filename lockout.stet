@@ -21,3 +21,11 @@ pub fn Driver.release(edit self, link: Link) uses journal.Journal {
 pub fn Driver.is_locked_out(self, link: Link) -> Bool { @lockouts[Int(link)] }
 
 fn Driver.has_lockout(self) -> Bool { @is_locked_out(:a) or @is_locked_out(:b) }
+
+// Whether a lockout keeps the calls off the standby in this frame. It gives way rather than leave
+// them on a faulty card, or play silence while a working link has the frame.
+fn Driver.is_standby_barred(self) -> Bool {
+  @is_locked_out(@standby())
+    and not @should_leave_card()
+    and (@memory.has_due_frame(@active) or @health(@standby()) is :failed)
+}

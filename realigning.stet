@@ -48,9 +48,11 @@ fn Driver.is_standby_beyond_reach(self) -> Bool {
   @phase is :playing and @is_out_of_range(@standby()) and @is_spent(@standby())
 }
 
-// Whether each link that the selector can reach has failed, and lacks the frame that's due.
+// Whether each link that can have the calls has failed, and lacks the frame that's due.
 fn Driver.has_run_dry(self) -> Bool {
-  @phase is :playing and @is_spent(@active) and (@was_just_refused() or @is_spent(@standby()))
+  @phase is :playing
+    and @is_spent(@active)
+    and (@was_just_refused() or @is_standby_barred() or @is_spent(@standby()))
 }
 
 // Whether the selector has refused to leave a spent link in this frame. That's only tried when the
@@ -72,6 +74,7 @@ fn Driver.is_spent(self, link: Link) -> Bool {
 fn Driver.should_realign_to(self, link: Link) -> Bool {
   rival = link.other()
   if not @is_out_of_range(link) or @has_alarm(link, :no_signal) { return false }
+  if @is_standby_barred() { return link == @active }
   if not @is_in_step(rival) { return true }
   if @was_just_refused() { return link == @active }
   if link != @active and @was_refused_lately() { return false }

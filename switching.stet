@@ -68,6 +68,7 @@ fn Driver.reason_to_switch(self) -> Cause? {
   standby = @standby()
   if @phase is not :playing or not @memory.has_due_frame(standby) { return none }
   if @health(standby) is :failed and @health(@active) is not :failed { return none }
+  if @is_standby_barred() { return none }
 
   is_missing = not @memory.has_due_frame(@active)
   if not is_missing and not @should_move_early() { return @reason_from_mismatch() }

@@ -57,3 +57,15 @@ test "the calls stay on a faulty card while the other link is cut, mute or very 
   expect paused_in(edit rig, 10_000) == 0
   expect realignments(rig) == [] and rig.switches() == []
 }
+
+test "the calls leave a faulty card for a link that's locked out, in range or not" {
+  var rig = calls_on_faulty_b()
+  rig.lock_out(:a)
+  (delay, pause) = each((8, 0), (108, 66))
+  rig.simulator.route(:a) = Route { delay }
+  expect paused_in(edit rig, 200) == pause
+  expect rig.switches() == [(:a, :alarm(:failed_test))] and rig.driver.is_locked_out(:a)
+  rig.listener = Listener {}
+  rig.run(1000)
+  expect rig.listener.is_flawless() and rig.listener.heard == 1000
+}
