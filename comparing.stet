@@ -60,6 +60,5 @@ fn Driver.is_suspect(self, link: Link) -> Bool {
 // A mismatch doesn't say which link is wrong, so it's never worth a frame or a less healthy link.
 fn Driver.reason_from_mismatch(self) -> Cause? {
   cause = try @mismatch?.reason_to_move(@standby())
-  if @has_lockout() { return none }
   if @health(@standby()) is :healthy and @is_aligned() { cause } else { none }
 }

@@ -17,6 +17,7 @@ pub type Cause =
   | operator
   | audio_differs      // In a mismatch, its card was the only one still to be tested.
   | both_cards_passed  // It only had the calls so that the other card could be tested.
+  | locked_out         // It only had the calls because the other link couldn't carry them.
 
 pub data Switch { to: Link, first_frame: FrameNumber, cause: Cause }
 
@@ -98,5 +99,6 @@ fn describe_cause(cause: Cause) -> Str {
     :operator => "an operator asked"
     :audio_differs => "the links' audio differs"
     :both_cards_passed => "both cards passed"
+    :locked_out => "locked out"
   }
 }

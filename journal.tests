@@ -11,6 +11,7 @@ test switch_line {
   :operator          => "switched from A to B at frame 9: an operator asked"
   :audio_differs     => "switched from A to B at frame 9: the links' audio differs"
   :both_cards_passed => "switched from A to B at frame 9: both cards passed"
+  :locked_out        => "switched from A to B at frame 9: locked out"
 }
 
 test line {

@@ -29,3 +29,9 @@ fn Driver.is_standby_barred(self) -> Bool {
     and not @should_leave_card()
     and (@memory.has_due_frame(@active) or @health(@standby()) is :failed)
 }
+
+// A locked-out link that had to take the calls gives them back once that can't be heard.
+fn Driver.reason_from_lockout(self) -> Cause? {
+  if @is_locked_out(@standby()) or not @is_locked_out(@active) { return none }
+  if @health(@standby()) is :healthy and @is_aligned() { :locked_out } else { none }
+}

@@ -74,6 +74,9 @@ spec fn is_true_cause(cause: Cause, before: Driver, after: Driver) -> Bool {
       and after.health(before.active) is :healthy | :waiting
     :not_yet_trusted => after.health(before.active) is :waiting
     :operator => false
+    :locked_out => before.is_locked_out(before.active)
+      and not before.is_locked_out(after.active)
+      and after.health(after.active) is :healthy
     :audio_differs | :both_cards_passed => are_both_healthy(after) and search_wants(before, cause)
   }
 }

@@ -71,7 +71,10 @@ fn Driver.reason_to_switch(self) -> Cause? {
   if @is_standby_barred() { return none }
 
   is_missing = not @memory.has_due_frame(@active)
-  if not is_missing and not @should_move_early() { return @reason_from_mismatch() }
+  if not is_missing and not @should_move_early() {
+    return if @has_lockout() { @reason_from_lockout() } else { @reason_from_mismatch() }
+  }
+
   if @monitors[Int(@active)].first_alarm() is some(alarm) { return :alarm(alarm) }
   if is_missing { :missing_frame } else { :not_yet_trusted }
 }

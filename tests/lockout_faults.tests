@@ -88,3 +88,74 @@ test "the calls stay off a locked-out link when the far end restarts its numberi
   rig.run(1500)
   expect rig.switches() == [] and rig.listener.is_flawless() and rig.listener.heard == 1500
 }
+
+test "a locked-out link stands in for one damaged frame, and gives the calls straight back" {
+  var rig = with_b_locked_out()
+  rig.simulator.route(:a).frames_to_damage = 1
+  rig.run(66)
+  expect rig.switches() == [(:b, :missing_frame)]
+  rig.run(1)
+  expect rig.story() == ["switched from B to A: locked out"]
+  rig.run(1000)
+  expect rig.events() == [] and rig.listener.is_flawless()
+}
+
+// B is locked out but has the calls, and A is waiting after a repair.
+fn calls_on_locked_out_b() -> Rig {
+  var rig = with_b_locked_out()
+  rig.blink(:a)
+  expect rig.switches() == [(:b, :alarm(:no_signal))] and rig.driver.health(:a) is :waiting
+  rig
+}
+
+test "the calls go back from a locked-out link once the other is trusted, and no sooner" {
+  var rig = calls_on_locked_out_b()
+  rig.run(778)
+  expect rig.events() == []
+  rig.run(1)
+  expect rig.story() == ["A is trusted again", "switched from B to A: locked out"]
+  expect rig.listener.is_flawless()
+}
+
+test "the calls go back early if work on the locked-out link breaks it" {
+  var rig = calls_on_locked_out_b()
+  rig.simulator.route(:b).cable = :cut
+  rig.run(100)
+  expect rig.switches() == [(:a, :alarm(:no_signal))] and rig.listener.is_flawless()
+}
+
+test "the calls stay on a link that's released while it has them" {
+  var rig = calls_on_locked_out_b()
+  rig.release(:b)
+  rig.run(2000)
+  expect rig.events() == [:released(:b), :trusted(:a)]
+}
+
+test "requests about a locked-out link that has the calls are refused" {
+  var rig = calls_on_locked_out_b()
+  expect rig.request_switch(:b) fails :locked_out
+  expect rig.lock_out(:b) fails :carries_calls
+  expect rig.request_test(:b) fails :carries_calls
+  expect rig.events() == [] and rig.driver.is_locked_out(:b)
+}
+
+test "with both links locked out, the calls only move for a missing frame or after a release" {
+  var rig = calls_on_locked_out_b()
+  rig.lock_out(:a)
+  rig.run(2000)
+  expect rig.switches() == []
+  rig.simulator.route(:b).frames_to_damage = 1
+  rig.run(200)
+  expect rig.switches() == [(:a, :missing_frame)]
+  rig.release(:b)
+  rig.run(1)
+  expect rig.switches() == [(:b, :locked_out)] and rig.listener.is_flawless()
+}
+
+test "a search waits while a locked-out link has the calls" {
+  var rig = calls_on_locked_out_b()
+  rig.alter(:a, 8)
+  rig.run(2000)
+  expect rig.story()
+    == ["the links' audio differs", "A is trusted again", "switched from B to A: locked out"]
+}
