@@ -4,12 +4,14 @@
 import trunks { Played }
 import ../hardware { FrameNumber, Link }
 import ../journal { Alarm }
+import ./lockout_model { LockoutModel }
 import ./mismatch_model { MismatchModel }
 import ./rig { Rig }
 
 pub type Audit {
   recorded_link: Link,
   pub readonly model: MismatchModel,
+  lockouts: LockoutModel = LockoutModel(),
   next_number: FrameNumber? = none,
   pause_left: Int = 0,
   extra_pause: Int = 0,              // How much longer this pause may be, because of a late call.
@@ -28,6 +30,8 @@ pub fn Audit.new(rig: Rig) -> Audit {
 pub fn Audit.service(edit self, edit rig: Rig) -> Played {
   before = rig.simulator.selected
   was_aligned = rig.driver.is_aligned()
+  @lockouts.check_requests(rig)
+  requested = rig.logbook.entries.size
   played = rig.service()
   @most_late = max(@most_late, rig.calls_owed)
   after = rig.simulator.selected
@@ -38,6 +42,8 @@ pub fn Audit.service(edit self, edit rig: Rig) -> Played {
 
   if played is :lost(_) { @misses += 1 }
   @check_tests(rig)
+  events = rig.logbook.entries[requested..].map(entry => entry.event)
+  @lockouts.check_service(rig, events, was_aligned)
   @check_search(rig, was_aligned, has_switched: after != before)
   @read_journal(edit rig)
   @check_order(played)
@@ -85,7 +91,10 @@ fn Audit.check_tests(edit self, rig: Rig) {
 // The search may only wait for what the rules make it wait for.
 fn Audit.check_search(edit self, rig: Rig, was_aligned: Bool, has_switched: Bool) {
   @model.check(rig)
-  if not rig.driver.has_mismatch() or not rig.driver.is_aligned() { return }
+  if not rig.driver.has_mismatch() or not rig.driver.is_aligned() or @lockouts.links != [] {
+    return
+  }
+
   standby = rig.driver.standby()
   if @model.is_suspect(standby) and rig.driver.health(rig.driver.active) is :healthy {
     expect rig.driver.now <= @testable_from[Int(standby)]

@@ -16,6 +16,7 @@ type Run {
   audit: Audit,
   most_owed: Int,  // How far behind the driver may get, in calls. With 1, it's always on time.
   target_owed: Int = 0,
+  has_lockouts: Bool = false,  // Whether links are locked out and released, at any moment.
   sent_as: Map<FrameNumber, List<Int>> = Map(),  // Which of the far end's frames had each number.
   set_bits: [List<u8>; 2] = [[0], [0]],  // All that each link's route and card have set together.
 }
@@ -43,6 +44,15 @@ fn Run.any_link(edit self) -> Link { Link.all[@rng.below(2)] }
 
 // Lets one tick pass or makes one call, so that a fault or a request can come between any two.
 fn Run.step(edit self) {
+  if @has_lockouts and @rng.below(300) == 0 {
+    link = @any_link()
+    if @rng.below(3) == 0 {
+      @rig.release(link)
+    } else {
+      @rig.lock_out(link) catch _ {}
+    }
+  }
+
   while @target_owed == @rig.calls_owed {
     @target_owed = [0, 0, 0, 1, 1, 1, @most_owed, @rng.below(@most_owed + 1)][@rng.below(8)]
   }
@@ -176,6 +186,7 @@ test "a sound link never gets an error from tests, jumps, late calls or the othe
 test "nothing that happens to one link at a time can be heard" (seed: u32) {
   set_time_limit(120s)
   var run = Run(seed, quick)
+  run.has_lockouts = each(false, true)
   for _ in 0..3 {
     victim = run.any_link()
     sound_route = copy run.rig.simulator.route(victim)
@@ -203,6 +214,7 @@ test "nothing that happens to one link at a time can be heard" (seed: u32) {
 test "the rules hold whatever fails, and the audio returns after the repairs" (seed: u32) {
   set_time_limit(120s)
   var run = Run(seed, Settings { ..quick, test_interval: 700 })
+  run.has_lockouts = each(false, true)
   for _ in 0..36 {
     run.do_anything()
     run.pause()
@@ -281,6 +293,7 @@ test "a route that alters the audio fails no link, loses no frame and moves no c
 test "a search follows its rules through requests, short faults and a stuck selector" (seed: u32) {
   set_time_limit(120s)
   var run = Run.before_garbling(seed)
+  run.has_lockouts = each(false, true)
   altered = run.any_link()
   run.garble(altered, run.any_bit(), is_in_card: false)
   for _ in 0..12 {

@@ -76,6 +76,30 @@ test "once the selector works, the calls find the one sound link within about a 
   expect rig.driver.active == sound
 }
 
+test "whatever state a locked-out link is in, the audio is clear if the other is sound" (
+  seed: u32,
+) {
+  set_time_limit(120s)
+  var rng = random.new(seed)
+  var rig = Rig(10, 50, quick)
+  rig.lock_out(:b)
+  for _ in 0..4 {
+    rig.simulator.is_selector_stuck = rng.below(3) == 0
+    cable = if rng.below(2) == 0 { Cable.sound } else { failed_cables[rng.below(5)] }
+    rig.simulator.route(Link.all[rng.below(2)]) = any_route(edit rng, cable)
+    rig.simulator.route(:b).loses_probes = rng.below(2) == 0
+    rig.request_test(:b) catch _ {}
+    rig.run(rng.below(400))
+  }
+
+  rig.simulator.is_selector_stuck = false
+  rig.simulator.route(:a) = any_route(edit rng, :sound)
+  burst = 1 + rng.below(16)
+  deadline = rig.driver.now + hardware.frames_per_second + 1000
+  rig.run_in_bursts(300, burst)
+  while not has_clear_audio(edit rig, burst) { expect rig.driver.now < deadline }
+}
+
 // Runs for this long, and expects that no second has more than two realignments.
 fn expect_few_pauses(edit rig: Rig, frames: Int, burst: Int) {
   _ = rig.events()
