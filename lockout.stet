@@ -5,6 +5,10 @@ part of trunks
 // Locks out the standby, whatever its health, until it's released. It does nothing if the standby
 // is locked out already. Call it between calls of `service`.
 pub fn Driver.lock_out(edit self, link: Link) fails Refusal uses journal.Journal {
+  claim fails == (link == @active)
+  claim @is_locked_out(link) == (succeeds or (old self).is_locked_out(link))
+  claim only_changes_lockout(old self, self, link)
+
   if link == @active { fail :carries_calls }
   if @is_locked_out(link) { return }
   @lockouts[Int(link)] = true
@@ -13,6 +17,8 @@ pub fn Driver.lock_out(edit self, link: Link) fails Refusal uses journal.Journal
 
 // Ends a link's lockout, if it has one. Call it between calls of `service`.
 pub fn Driver.release(edit self, link: Link) uses journal.Journal {
+  claim not @is_locked_out(link) and only_changes_lockout(old self, self, link)
+
   if not @is_locked_out(link) { return }
   @lockouts[Int(link)] = false
   @record(:released(link))

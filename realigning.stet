@@ -14,6 +14,7 @@ fn Driver.realign_if_needed(edit self) {
   }
 
   claim records_true_slip(old self, self) and not has_recorded_switch()
+  claim realigns_within_lockout(old self, self)
   claim if has_realigned() {
     ((old self).has_run_dry() or realigns_to_leave_card(old self, self))
       and old @phase is :playing

@@ -85,6 +85,7 @@ spec fn is_true_cause(cause: Cause, before: Driver, after: Driver) -> Bool {
 spec fn search_wants(driver: Driver, cause: Cause) -> Bool {
   standby = driver.active.other()
   driver.mismatch is some(mismatch)
+    and are_both_in_service(driver)
     and not mismatch.is_suspect(standby)
     and if mismatch.is_suspect(driver.active) {
       cause is :audio_differs
@@ -124,6 +125,7 @@ spec fn spaces_tests(before: Driver, after: Driver) -> Bool {
 spec fn leaves_standby_untested(driver: Driver, now: Int) -> Bool {
   standby = driver.active.other()
   driver.settings.test_interval is not none
+    and not driver.is_locked_out(standby)
     and driver.last_tests[Int(standby)].verdict is none
     and driver.last_tests[Int(driver.active)].verdict is none
     and could_start_test(driver, now)
@@ -145,11 +147,12 @@ spec fn has_realigned() -> Bool {
 }
 
 // Whether each link has failed and lacks the frame that was due. The standby is let off only if the
-// selector has refused it in this very call.
+// selector has refused it in this very call, or if it's locked out and has failed.
 spec fn has_no_link_left(before: Driver, after: Driver) -> Bool {
   every link: Link {
     (after.health(link) is :failed and not has_frame_in_time(before.memory, link))
       or (link != before.active and Selector.select(link) returned :stuck)
+      or (link != before.active and before.is_locked_out(link) and after.health(link) is :failed)
   }
 }
 
@@ -340,4 +343,48 @@ spec fn keeps_search(before: Driver, after: Driver) -> Bool {
     and after.last_tests == before.last_tests
     and after.has_mismatch() == before.has_mismatch()
     and every link: Link { after.is_suspect(link) == before.is_suspect(link) }
+}
+
+spec fn are_both_in_service(driver: Driver) -> Bool {
+  every link: Link { not driver.is_locked_out(link) }
+}
+
+// Nothing else about the driver changes, and a change is recorded once.
+spec fn only_changes_lockout(before: Driver, after: Driver, link: Link) -> Bool {
+  is_locked_out = after.is_locked_out(link)
+  identical(after, Driver { ..before, lockouts: after.lockouts })
+    and after.is_locked_out(link.other()) == before.is_locked_out(link.other())
+    and Journal.record.calls.size
+      == (if is_locked_out == before.is_locked_out(link) { 0 } else { 1 })
+    and every Journal.record(entry) returned _ {
+      entry.event == if is_locked_out { :locked_out(link) } else { :released(link) }
+    }
+}
+
+// Whether the standby hadn't failed and the active link lacked the frame that was due, or the calls
+// were on a card that failed its last test and the standby was fit to take them.
+spec fn needs_standby(before: Driver, after: Driver) -> Bool {
+  standby = before.active.other()
+  (not has_frame_in_time(before.memory, before.active) and after.health(standby) is not :failed)
+    or (after.last_tests[Int(before.active)].verdict is :failed and every alarm: Alarm {
+      alarm is :errors | :out_of_range or not after.has_alarm(standby, alarm)
+    })
+}
+
+// The driver only takes its timing from a locked-out standby to get the calls off a faulty card.
+spec fn realigns_within_lockout(before: Driver, after: Driver) -> Bool {
+  every Journal.record(entry) returned _ {
+    if entry.event is :realigned(link, _) {
+      link == before.active or not before.is_locked_out(link) or must_leave_card(after)
+    }
+  }
+}
+
+// Whether the calls are on a locked-out link, and the other is in service, healthy and aligned.
+spec fn can_hand_back(driver: Driver) -> Bool {
+  standby = driver.active.other()
+  driver.is_locked_out(driver.active)
+    and not driver.is_locked_out(standby)
+    and driver.health(standby) is :healthy
+    and driver.is_aligned()
 }

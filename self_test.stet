@@ -25,7 +25,7 @@ pub fn Driver.request_test(edit self, link: Link) fails Refusal
   claim @phase == old @phase and identical(@monitors, old @monitors) and @settings == old @settings
   claim @active == old @active and not has_recorded_switch() and follows_loopbacks(old self, self)
   claim spaces_tests(old self, self) and @now == old @now
-  claim keeps_search(old self, self)
+  claim keeps_search(old self, self) and @lockouts == old @lockouts
 
   if link == @active { fail :carries_calls }
   if @is_under_test(link) { fail :under_test }

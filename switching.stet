@@ -3,7 +3,8 @@
 part of trunks
 
 // Moves the calls to a link at an operator's request, from the next frame on. It does nothing if
-// they're there already. Call it between calls of `service`.
+// they're there already, unless that link is locked out, which is always refused. Call it between
+// calls of `service`.
 pub fn Driver.request_switch(edit self, to: Link) fails Refusal
     uses hardware.Cards, hardware.Selector, journal.Journal {
   claim before Selector.select(link) {
@@ -15,8 +16,11 @@ pub fn Driver.request_switch(edit self, to: Link) fails Refusal
       and can_take_over(old self, link)
   }
 
-  // While the links are aligned, only a fault can turn it down, and they stay aligned.
-  claim if fails and (old self).is_aligned() {
+  claim if (old self).is_locked_out(to) { fails :locked_out and Selector.select never called }
+  claim @lockouts == old @lockouts
+
+  // While the links are aligned, only a fault or a lockout can turn it down, and they stay aligned.
+  claim if fails and (old self).is_aligned() and not @is_locked_out(to) {
     @health(to) is not :healthy or has_lost_signal(to) or Selector.select returned :stuck
   }
 
@@ -64,6 +68,10 @@ fn Driver.reason_to_switch(self) -> Cause? {
   claim if search_wants(self, :audio_differs) or search_wants(self, :both_cards_passed) {
     result is not none or @health(@standby()) is not :healthy or not @is_aligned()
   }
+
+  // The calls leave a locked-out link as soon as the other is healthy and the links are aligned.
+  claim if can_hand_back(self) { result is not none }
+  claim if result == :locked_out { can_hand_back(self) }
 
   standby = @standby()
   if @phase is not :playing or not @memory.has_due_frame(standby) { return none }

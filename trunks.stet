@@ -108,6 +108,7 @@ pub fn Driver.start(settings: Settings = Settings {}) -> Driver
   claim Selector.select never called and Selector.play never called
   claim result.settings == settings and result.phase is :searching and is_empty(result.memory)
   claim not result.has_mismatch() and result.tally.differed == 0 and mismatch_follows_count(result)
+  claim are_both_in_service(result)
 
   for link in Link.all {
     Cards.end_loopback(link)  // An earlier driver may have stopped in the middle of a test.
@@ -211,8 +212,16 @@ pub fn Driver.service(edit self) -> Played uses hardware.Cards, hardware.Selecto
   // Until the driver has its first verdict, the standby is tested as soon as that allows.
   claim not leaves_standby_untested(self, old @now)
 
-  // So is a standby that a mismatch has made suspect.
-  claim if @is_suspect(@standby()) { not could_start_test(self, old @now) }
+  // So is a standby that a mismatch has made suspect, unless there's a lockout.
+  claim if @is_suspect(@standby()) and are_both_in_service(self) {
+    not could_start_test(self, old @now)
+  }
+
+  // A locked-out link isn't tested, and only gets the calls if they can't do without it.
+  claim @lockouts == old @lockouts
+  claim before Cards.start_loopback(link) { not (old self).is_locked_out(link) }
+  claim if @active != old @active and @is_locked_out(@active) { needs_standby(old self, self) }
+  claim realigns_within_lockout(old self, self)
 
   // The two copies of a played frame are compared, and there's a mismatch just while enough differ.
   claim last Selector.play(a, b) returned _
@@ -253,8 +262,8 @@ pub fn Driver.service(edit self) -> Played uses hardware.Cards, hardware.Selecto
   prove identical(@mismatch, old @mismatch) or @streams[Int(@standby())].newest is none
   if @reason_to_switch() is some(cause) { @switch_links(cause) }
 
-  // If only the standby has the frame, a failed link has just been refused a switch.
-  prove if @has_run_dry() and @memory.has_due_frame(@standby()) {
+  // If only the standby has the frame, a failed link has just been refused a switch, or barred.
+  prove if @has_run_dry() and @memory.has_due_frame(@standby()) and not @is_standby_barred() {
     @active == old @active and Selector.select(@standby()) returned :stuck
   }
 
