@@ -80,6 +80,10 @@ fn Driver.start_test(edit self) {
 fn Driver.continue_testing(edit self) {
   claim if @is_under_test(@standby()) { may_test_standby(self) }
   claim follows_loopbacks(old self, self)
+  claim not leaves_standby_untested(self, @now)
+  claim if @is_suspect(@standby()) and are_both_in_service(self) {
+    not could_start_test(self, @now)
+  }
 
   if @loopback is none {
     if @is_test_due() and not @is_resting(@standby()) and @can_spare_standby() { @start_test() }

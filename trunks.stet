@@ -382,6 +382,7 @@ fn Driver.is_out_of_range(self, link: Link) -> Bool {
 
 // Reads a card's registers, and raises or clears its link's alarms.
 fn Driver.supervise(edit self, link: Link) {
+  claim Cards.status(link) called
   claim every Cards.status(asked) returned status {
     asked == link and (status.has_signal or @health(link) is :failed)
   }
