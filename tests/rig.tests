@@ -196,6 +196,11 @@ pub fn Rig.switches(edit self) -> List<(Link, Cause)> {
     .filter_map(event => if event is :switched(switch) { (switch.to, switch.cause) } else { none })
 }
 
+// The links that the driver has realigned to. Unlike `events`, it leaves the journal as it is.
+pub fn Rig.realignments(self) -> List<Link> {
+  @logbook.entries.filter_map(entry => if entry.event is :realigned(link, _) { link } else { none })
+}
+
 // Has a link's route change the next frames to arrive.
 pub fn Rig.alter(edit self, link: Link, frames: Int) {
   @simulator.route(link).altered_bits = 4
