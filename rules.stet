@@ -98,6 +98,10 @@ spec fn are_both_healthy(driver: Driver) -> Bool {
   driver.health(:a) is :healthy and driver.health(:b) is :healthy
 }
 
+spec fn have_both_failed(driver: Driver) -> Bool {
+  driver.health(:a) is :failed and driver.health(:b) is :failed
+}
+
 // `is_under_test` says which cards have been left in loopback.
 spec fn follows_loopbacks(before: Driver, after: Driver) -> Bool {
   every link: Link { after.is_under_test(link) == is_looped(before, link) }
@@ -147,12 +151,11 @@ spec fn has_realigned() -> Bool {
 }
 
 // Whether each link has failed and lacks the frame that was due. The standby is let off only if the
-// selector has refused it in this very call, or if it's locked out and has failed.
+// selector has refused it in this very call.
 spec fn has_no_link_left(before: Driver, after: Driver) -> Bool {
   every link: Link {
     (after.health(link) is :failed and not has_frame_in_time(before.memory, link))
       or (link != before.active and Selector.select(link) returned :stuck)
-      or (link != before.active and before.is_locked_out(link) and after.health(link) is :failed)
   }
 }
 

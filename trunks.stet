@@ -184,6 +184,15 @@ pub fn Driver.service(edit self) -> Played uses hardware.Cards, hardware.Selecto
     }
   }
 
+  // If both have failed, the frame is played from either, whatever is locked out.
+  claim every link: Link {
+    if old @phase is :playing and result != :frame(due) and have_both_failed(self) {
+      not has_frame_in_time(old @memory, link)
+        or (link != @active and Selector.select returned :stuck)
+        or (has_realigned() and must_leave_card(self))
+    }
+  }
+
   // The calls only go to a failed link from another failed link.
   claim if @health(@active) is :failed and @active != old @active {
     @health(old @active) is :failed
