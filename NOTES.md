@@ -1,8 +1,7 @@
 # Notes
 
 ## Open questions
-- **Should a lockout hold even if that silences or garbles the calls?** The ticket for lockouts says that the driver keeps the calls on the other link, but it doesn't lift rules 4 and 7, so those win where they clash (rule 15). A technician's link can therefore get the calls, even for one damaged frame on the other link, and after an alarm there it can keep them for the whole wait.
-- **Should a locked-out link that has failed be a last resort?** Rule 4 is about a working link, so today it isn't. If the other link is cut, operators hear silence until the release, even if the locked-out one is only out of range, or has been mended since it failed a test.
+None.
 
 ## Rules that must always hold
 1. While the links are aligned, a switch never loses or repeats a frame.
@@ -19,7 +18,8 @@
 12. No test of a locked-out link starts unless an operator asks for it.
 13. No request moves the calls to a locked-out link.
 14. While no link is locked out, nothing is held back or moved for a lockout.
-15. The driver only moves the calls to a locked-out link if rule 4 or rule 7 needs it to.
+15. The driver only moves the calls to a locked-out link if rule 4, rule 7 or rule 16 needs it to. Those outrank a lockout.
+16. When both links have failed, a lockout doesn't keep the calls off either.
 
 ## Other rules
 - The hardware has an E1's shape, 32 one-byte samples every 125 µs, with a 16-bit number on each frame. Both links and the driver run on one clock, and only the audio toward the operators is switched.
@@ -34,10 +34,10 @@
 - A repaired link is used before its wait is over if the other has failed or lacks a frame. It gives the calls back as soon as the other is healthy and aligned.
 - The calls don't go back to a link just because it has been repaired, unless they're on one that's locked out.
 - A link that has stopped keeps the calls until its stored frames run out, which takes at most 32 ms. One that's still delivering, but isn't healthy, is left as soon as the other is healthy and aligned.
-- If both links have failed, each frame is played from whichever has it, but not from a locked-out standby. A frame that can't be played becomes A-law silence.
+- If both links have failed, each frame is played from whichever has it, even a locked-out standby. A frame that can't be played becomes A-law silence.
 - The timing comes from the first link to deliver, or the selected one if both do, and `max_skew` is measured from that link's delay at the time. A link that's out of range stays failed until its delay changes, the driver realigns or a new driver starts.
 - The calls leave a faulty card (rule 7) at the first frame that the other link has, aligned or not, if that link is in range. If it's out of range, the driver first realigns to it, as soon as it lacks the frame that's due. That may put the faulty link out of range, which is then the switch's cause. A stuck selector costs at most two pauses a second.
-- Otherwise the driver realigns only when each link that it can select has failed and run out of frames, and one is delivering out of range. A link has run out if it lacks the frame that's due, and the standby can be selected unless the selector has refused it in that very frame, or it's locked out and has failed. The audio then pauses for `max_skew` and two frames, plus any that a late call read ahead, and may skip or repeat. The journal says by how much.
+- Otherwise the driver realigns only when each link that it can select has failed and run out of frames, and one is delivering out of range. A link has run out if it lacks the frame that's due, and the standby can be selected unless the selector has refused it in that very frame. The audio then pauses for `max_skew` and two frames, plus any that a late call read ahead, and may skip or repeat. The journal says by how much.
 - The driver never slips good audio just to get its standby back. So a jump in the numbering, or calls that are never made up, can leave the standby out of range, with an alarm, until a new driver starts. A cut is then heard as a pause.
 - A link that's in range but has severe errors is given up for a clean one that's out of range, once it lacks a frame. If the selector turns out to be stuck, the driver goes back, and tries again a second later.
 - If the far end's numbers jump, but still fit the delay memory, the audio follows the numbers. Skipped numbers are played as silence, and of two frames with one number, each link keeps the first that it gets.
@@ -61,5 +61,5 @@
 - A request to switch to a locked-out link is refused with "the link is locked out", ahead of any other refusal, and even if the calls are there. Locking out the link that has the calls is refused too, even if it's locked out already.
 - The driver starts no test of a locked-out link, but one that's running goes on, and an operator's is judged like any other. A test that comes due starts after the release, as soon as the rules for tests allow.
 - A lockout doesn't touch a link's alarms, health or wait, or the comparison. While either link is locked out, a search starts no test and makes no switch or return. It carries on after the release.
-- A locked-out standby only takes the calls if it hasn't failed and has a frame that the active link lacks (rule 4), or to get them off a faulty card (rule 7). Being the healthier link isn't enough, and the driver only realigns to it for rule 7.
+- A locked-out standby only takes the calls if it hasn't failed and has a frame that the active link lacks (rule 4), or to get them off a faulty card (rule 7). Being the healthier link isn't enough. If both links have failed, it takes them and is realigned to just as with no lockout (rule 16).
 - A link that has taken the calls stays locked out. They go back as soon as the other is healthy and the links are aligned, with the cause "locked out", unless there's another reason to switch. Until then the other link can be locked out too, and then they wait for its release.

@@ -29,11 +29,9 @@ pub fn Driver.is_locked_out(self, link: Link) -> Bool { @lockouts[Int(link)] }
 fn Driver.has_lockout(self) -> Bool { @is_locked_out(:a) or @is_locked_out(:b) }
 
 // Whether a lockout keeps the calls off the standby in this frame. It gives way rather than leave
-// them on a faulty card, or play silence while a working link has the frame.
+// them on a faulty card, or on a link that lacks the frame.
 fn Driver.is_standby_barred(self) -> Bool {
-  @is_locked_out(@standby())
-    and not @should_leave_card()
-    and (@memory.has_due_frame(@active) or @health(@standby()) is :failed)
+  @is_locked_out(@standby()) and @memory.has_due_frame(@active) and not @should_leave_card()
 }
 
 // A locked-out link that had to take the calls gives them back once that can't be heard.

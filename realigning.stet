@@ -14,7 +14,6 @@ fn Driver.realign_if_needed(edit self) {
   }
 
   claim records_true_slip(old self, self) and not has_recorded_switch()
-  claim realigns_within_lockout(old self, self)
   claim if has_realigned() {
     ((old self).has_run_dry() or realigns_to_leave_card(old self, self))
       and old @phase is :playing
@@ -51,9 +50,7 @@ fn Driver.is_standby_beyond_reach(self) -> Bool {
 
 // Whether each link that can have the calls has failed, and lacks the frame that's due.
 fn Driver.has_run_dry(self) -> Bool {
-  @phase is :playing
-    and @is_spent(@active)
-    and (@was_just_refused() or @is_standby_barred() or @is_spent(@standby()))
+  @phase is :playing and @is_spent(@active) and (@was_just_refused() or @is_spent(@standby()))
 }
 
 // Whether the selector has refused to leave a spent link in this frame. That's only tried when the
@@ -75,7 +72,6 @@ fn Driver.is_spent(self, link: Link) -> Bool {
 fn Driver.should_realign_to(self, link: Link) -> Bool {
   rival = link.other()
   if not @is_out_of_range(link) or @has_alarm(link, :no_signal) { return false }
-  if @is_standby_barred() { return link == @active }
   if not @is_in_step(rival) { return true }
   if @was_just_refused() { return link == @active }
   if link != @active and @was_refused_lately() { return false }

@@ -364,23 +364,15 @@ spec fn only_changes_lockout(before: Driver, after: Driver, link: Link) -> Bool 
     }
 }
 
-// Whether the standby hadn't failed and the active link lacked the frame that was due, or the calls
-// were on a card that failed its last test and the standby was fit to take them.
+// Whether the active link lacked the frame that was due, and the standby hadn't failed or both had.
+// Or else the calls were on a card that failed its last test, and the standby was fit to take them.
 spec fn needs_standby(before: Driver, after: Driver) -> Bool {
   standby = before.active.other()
-  (not has_frame_in_time(before.memory, before.active) and after.health(standby) is not :failed)
+  may_stand_in = after.health(standby) is not :failed or have_both_failed(after)
+  (not has_frame_in_time(before.memory, before.active) and may_stand_in)
     or (after.last_tests[Int(before.active)].verdict is :failed and every alarm: Alarm {
       alarm is :errors | :out_of_range or not after.has_alarm(standby, alarm)
     })
-}
-
-// The driver only takes its timing from a locked-out standby to get the calls off a faulty card.
-spec fn realigns_within_lockout(before: Driver, after: Driver) -> Bool {
-  every Journal.record(entry) returned _ {
-    if entry.event is :realigned(link, _) {
-      link == before.active or not before.is_locked_out(link) or must_leave_card(after)
-    }
-  }
 }
 
 // Whether the calls are on a locked-out link, and the other is in service, healthy and aligned.

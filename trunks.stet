@@ -230,7 +230,6 @@ pub fn Driver.service(edit self) -> Played uses hardware.Cards, hardware.Selecto
   claim @lockouts == old @lockouts
   claim before Cards.start_loopback(link) { not (old self).is_locked_out(link) }
   claim if @active != old @active and @is_locked_out(@active) { needs_standby(old self, self) }
-  claim realigns_within_lockout(old self, self)
 
   // The two copies of a played frame are compared, and there's a mismatch just while enough differ.
   claim last Selector.play(a, b) returned _
@@ -271,8 +270,8 @@ pub fn Driver.service(edit self) -> Played uses hardware.Cards, hardware.Selecto
   prove identical(@mismatch, old @mismatch) or @streams[Int(@standby())].newest is none
   if @reason_to_switch() is some(cause) { @switch_links(cause) }
 
-  // If only the standby has the frame, a failed link has just been refused a switch, or barred.
-  prove if @has_run_dry() and @memory.has_due_frame(@standby()) and not @is_standby_barred() {
+  // If only the standby has the frame, a failed link has just been refused a switch.
+  prove if @has_run_dry() and @memory.has_due_frame(@standby()) {
     @active == old @active and Selector.select(@standby()) returned :stuck
   }
 

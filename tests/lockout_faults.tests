@@ -47,34 +47,22 @@ test "a working link that's locked out takes the calls at the first frame that t
   expect rig.switches().size == 1 and rig.listener.is_flawless()
 }
 
-test "a locked-out link that has failed gets no calls until its release" {
+test "a locked-out link that has failed gets no calls until the other has failed too" {
   var rig = with_faulty_b_locked_out()
+  rig.simulator.route(:a).frames_to_damage = 1
+  rig.run(1000)
+  expect rig.switches() == [] and rig.listener.silent == 1
   rig.simulator.route(:a).cable = :cut
   rig.run(1000)
-  expect rig.switches() == [] and rig.listener.silent == 1000 - 65
-  rig.release(:b)
-  rig.run(1)
-  expect rig.switches() == [(:b, :alarm(:no_signal))]
+  expect rig.switches() == [(:b, :alarm(:no_signal))] and rig.listener.silent == 1
 }
 
-test "the driver doesn't realign to a locked-out link until its release" {
-  var rig = with_b_locked_out()
-  rig.simulator.route(:b).delay = 200
-  rig.run(400)
-  _ = rig.events()
-  rig.simulator.route(:a).cable = :cut
-  rig.run(1000)
-  expect rig.story() == ["alarm on A: no signal", "alarm on A: no frames"]
-  rig.release(:b)
-  rig.run(100)
-  expect rig.events().has(:realigned(:b, -126)) and rig.driver.active is :b
-}
-
-test "the driver realigns to the active link, although a failed one that's locked out has frames" {
+test "a faulty card that's locked out only has the calls until the driver realigns to the other link" {
   var rig = with_faulty_b_locked_out()
   rig.simulator.route(:a) = Route { delay: 200 }
   rig.run(500)
-  expect rig.logbook.entries.count(entry => entry.event is :realigned(:a, _)) == 1
+  expect rig.realignments() == [:a]
+  expect rig.switches() == [(:b, :alarm(:out_of_range)), (:a, :alarm(:failed_test))]
   rig.listener = Listener {}
   rig.run(1000)
   expect rig.switches() == [] and rig.listener.is_flawless() and rig.listener.heard == 1000

@@ -34,8 +34,7 @@ pub fn LockoutModel.check_service(self, rig: Rig, events: [Event], was_aligned: 
 
   active = rig.driver.active
   standby = active.other()
-  is_working = rig.driver.health(standby) is not :failed
-  if not was_fed(rig, active) and was_fed(rig, standby) and is_working {
+  if not was_fed(rig, active) and was_fed(rig, standby) and may_stand_in(rig, standby) {
     expect rig.simulator.is_selector_stuck
   }
 
@@ -55,11 +54,11 @@ fn LockoutModel.check_event(self, rig: Rig, event: Event) {
       }
 
       if @links.has(switch.to) and not must_leave_card(rig, from) {
-        expect not was_fed(rig, from) and rig.driver.health(switch.to) is not :failed
+        expect not was_fed(rig, from) and may_stand_in(rig, switch.to)
       }
     }
     :realigned(link, _) if @links.has(link) and link != rig.driver.active => {
-      expect must_leave_card(rig, rig.driver.active)
+      expect rig.driver.health(rig.driver.active) is :failed
     }
     else => {}
   }
@@ -68,6 +67,11 @@ fn LockoutModel.check_event(self, rig: Rig, event: Event) {
 // Whether the selector got this link's copy of the last frame.
 fn was_fed(rig: Rig, link: Link) -> Bool {
   (if link is :a { rig.tap.a } else { rig.tap.b }) != hardware.silence
+}
+
+// A link that has failed is only a last resort.
+fn may_stand_in(rig: Rig, link: Link) -> Bool {
+  rig.driver.health(link) is not :failed or rig.driver.health(link.other()) is :failed
 }
 
 fn must_leave_card(rig: Rig, link: Link) -> Bool {
