@@ -1,0 +1,53 @@
+// A link keeps going mute for long enough to raise "no frames", while the links can't be aligned.
+
+import ../hardware { Link }
+import ./rig { Rig }
+
+fn with_b_out_of_range(delay: Int) -> Rig {
+  var rig = Rig.settled()
+  rig.simulator.route(:b).delay = delay
+  rig.run(1000)
+  rig
+}
+
+fn set_mute(edit rig: Rig, link: Link, is_mute: Bool) {
+  rig.simulator.route(link).cable = if is_mute { :mute } else { :sound }
+}
+
+// Runs with a link that's mute for the first `gap` ticks of each period.
+fn keep_muting(edit rig: Rig, link: Link, gap: Int, period: Int, frames: Int) {
+  for tick in 0..frames {
+    set_mute(edit rig, link, tick % period < gap)
+    rig.run(1)
+  }
+}
+
+test "a link that keeps going mute is given up for a clean one that's out of range" {
+  var rig = with_b_out_of_range(100)
+  (gap, period) = each((64, 128), (40, 200))
+  keep_muting(edit rig, :a, gap, period, 80_000)
+  expect rig.listener.silent <= 100 and rig.realignments() == [:b] and rig.driver.active is :b
+}
+
+test "a very noisy link isn't given up for one that keeps going mute, until it's cut" {
+  var rig = with_b_out_of_range(300)
+  (gap, period) = each((64, 128), (40, 200))
+  rig.simulator.route(:a).cable = :noisy(8)
+  keep_muting(edit rig, :b, gap, period, 80_000)
+  expect rig.listener.silent < 9000 and rig.realignments() == [] and rig.switches() == []
+
+  rig.simulator.route(:a).cable = :cut
+  keep_muting(edit rig, :b, gap, period, 1000)
+  expect rig.realignments() == [:b] and rig.driver.active is :b
+}
+
+test "two links that keep going mute don't take turns" {
+  var rig = with_b_out_of_range(300)
+  for tick in 0..80_000 {
+    set_mute(edit rig, :a, tick % 400 < 40)
+    set_mute(edit rig, :b, 200 <= tick % 400 < 240)
+    rig.run(1)
+  }
+
+  expect rig.realignments().size <= 1 and rig.listener.silent < 8200
+}
