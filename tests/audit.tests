@@ -18,6 +18,7 @@ pub type Audit {
   most_late: Int = 0,                // In ticks, of any call so far.
   trusted_from: [Int; 2] = [0, 0],   // The earliest time that each link may be healthy.
   testable_from: [Int; 2] = [0, 0],  // The earliest time that each link's next test may start.
+  clean_from: [Int; 2] = [0, 0],     // The earliest time that each link counts as clean.
   pub alarms: [Int; 2] = [0, 0],     // How many have been raised on each link.
   pub misses: Int = 0,               // Frames that the active link turned out to lack.
 }
@@ -45,6 +46,7 @@ pub fn Audit.service(edit self, edit rig: Rig) -> Played {
   events = rig.logbook.entries[requested..].map(entry => entry.event)
   @lockouts.check_service(rig, events, was_aligned)
   @check_search(rig, was_aligned, has_switched: after != before)
+  for link in Link.all { @note_alarms(rig, link) }
   @read_journal(edit rig)
   @check_order(played)
   for link in Link.all { @check_wait(rig, link) }
@@ -61,7 +63,8 @@ fn Audit.read_journal(edit self, edit rig: Rig) {
         @recorded_link = switch.to
         if switch.cause is :missing_frame { @misses += 1 }
       }
-      :realigned(_, slip) => {
+      :realigned(link, slip) => {
+        if is_usable(rig, link.other()) { expect rig.driver.now >= @clean_from[Int(link)] }
         expect rig.driver.health(rig.driver.active) is :failed
         expect rig.driver.health(rig.driver.standby()) is :failed or rig.simulator.is_selector_stuck
         @next_number = @next_number.map(number => number +% u16.wrap(slip))
@@ -74,6 +77,21 @@ fn Audit.read_journal(edit self, edit rig: Rig) {
   }
 
   expect @recorded_link == rig.simulator.selected
+}
+
+fn Audit.note_alarms(edit self, rig: Rig, link: Link) {
+  alarms: [Alarm; 4] = [:no_signal, :no_frames, :failed_test, :severe_errors]
+  if alarms.any(alarm => rig.driver.has_alarm(link, alarm)) {
+    @clean_from[Int(link)] = rig.driver.now + 8000
+  }
+}
+
+// Whether a link is delivering in range through a sound card, and the selector hasn't refused it.
+fn is_usable(rig: Rig, link: Link) -> Bool {
+  alarms: [Alarm; 3] = [:no_signal, :out_of_range, :failed_test]
+  rig.driver.skew() is not none
+    and not alarms.any(alarm => rig.driver.has_alarm(link, alarm))
+    and (link == rig.driver.active or not rig.driver.is_selector_stuck)
 }
 
 fn Audit.check_tests(edit self, rig: Rig) {

@@ -1,7 +1,10 @@
 // A link keeps going mute for long enough to raise "no frames", while the links can't be aligned.
 
+import random
 import ../hardware { Link }
-import ./rig { Rig }
+import ../simulator { Cable }
+import ./audit { Audit }
+import ./rig { Listener, Rig, quick }
 
 fn with_b_out_of_range(delay: Int) -> Rig {
   var rig = Rig.settled()
@@ -50,4 +53,50 @@ test "two links that keep going mute don't take turns" {
   }
 
   expect rig.realignments().size <= 1 and rig.listener.silent < 8200
+}
+
+// A cable that has a fault for `gap` ticks in each period, which is enough to fail its link.
+data Dropouts { fault: Cable, gap: Int, period: Int, phase: Int }
+
+fn any_dropouts(edit rng: random.Rng) -> Dropouts {
+  gap = 1 + rng.below([20, 70, 150][rng.below(3)])
+  period = gap + 2 + rng.below(4 * gap)
+  fault = [Cable.mute, :mute, :noisy(0), :cut][rng.below(4)]
+  Dropouts { fault, gap, period, phase: rng.below(period) }
+}
+
+fn Dropouts.at(self, tick: Int) -> Cable {
+  if (tick + @phase) % @period < @gap { @fault } else { :sound }
+}
+
+fn with_links_far_apart(edit rng: random.Rng) -> Rig {
+  if rng.below(2) == 0 { Rig(10, 320, quick) } else { Rig(320, 10, quick) }
+}
+
+test "whatever kind of gaps one link keeps having, the calls settle on a sound one" (seed: u32) {
+  set_time_limit(120s)
+  var rng = random.new(seed)
+  var rig = with_links_far_apart(edit rng)
+  bad = Link.all[rng.below(2)]
+  dropouts = any_dropouts(edit rng)
+  for tick in 0..2500 {
+    if tick == 1500 { rig.listener = Listener {} }
+    rig.simulator.route(bad).cable = dropouts.at(tick)
+    rig.run(1)
+  }
+
+  expect rig.listener.is_flawless() and rig.realignments().size <= 1
+}
+
+test "whatever gaps both links keep having, the audit allows each realignment" (seed: u32) {
+  set_time_limit(120s)
+  var rng = random.new(seed)
+  var rig = with_links_far_apart(edit rng)
+  var audit = Audit(rig)
+  dropouts = Link.all.map(_ => any_dropouts(edit rng))
+  for tick in 0..2500 {
+    for i, link in Link.all { rig.simulator.route(link).cable = dropouts[i].at(tick) }
+    rig.send()
+    _ = audit.service(edit rig)
+  }
 }
