@@ -39,7 +39,8 @@ None.
 - The calls leave a faulty card (rule 7) at the first frame that the other link has, aligned or not, if that link is in range. If it's out of range, the driver first realigns to it, as soon as it lacks the frame that's due. That may put the faulty link out of range, which is then the switch's cause. A stuck selector costs at most two pauses a second.
 - Otherwise the driver realigns only when each link that it can select has failed and run out of frames, and one is delivering out of range. A link has run out if it lacks the frame that's due, and the standby can be selected unless the selector has refused it in that very frame. The audio then pauses for `max_skew` and two frames, plus any that a late call read ahead, and may skip or repeat. The journal says by how much.
 - The driver never slips good audio just to get its standby back. So a jump in the numbering, or calls that are never made up, can leave the standby out of range, with an alarm, until a new driver starts. A cut is then heard as a pause.
-- A link that's in range but has severe errors is given up for a clean one that's out of range, once it lacks a frame. If the selector turns out to be stuck, the driver goes back, and tries again a second later.
+- A link that's delivering in range, but has the alarm "severe errors" or "no frames", is given up for a clean one that's out of range, once it lacks a frame. Clean means no alarm but "errors" or "delay out of range" in the last second. If the selector turns out to be stuck, the driver goes back, and tries again a second later.
+- The other link needn't be clean if this one is still stopped, has no signal or is out of range too. If this one has a faulty card, the other only has to be free of "severe errors", "no signal" and a failed test.
 - If the far end's numbers jump, but still fit the delay memory, the audio follows the numbers. Skipped numbers are played as silence, and of two frames with one number, each link keeps the first that it gets.
 - When a delivering link's numbers go back by 1 to 255, and carry on in sequence, the journal records it once for that link. The size is measured from the number that should have come in that tick. A longer route that looks the same is recorded too, and a jump forward isn't.
 - A loopback turns around at the card. The cable is checked by the live frames that the standby receives the rest of the time.

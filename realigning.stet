@@ -8,6 +8,9 @@ part of trunks
 // find out whether it's still stuck. That pauses the audio, and isn't done more often than this.
 const selector_retry_interval = hardware.frames_per_second
 
+// A link that keeps dropping out looks sound between its gaps, so it has to stay so for this long.
+const clean_time = hardware.frames_per_second
+
 fn Driver.realign_if_needed(edit self) {
   proved require every link: Link {
     if @is_out_of_range(link) { @has_alarm(link, :out_of_range) }
@@ -75,9 +78,15 @@ fn Driver.should_realign_to(self, link: Link) -> Bool {
   if not @is_in_step(rival) { return true }
   if @was_just_refused() { return link == @active }
   if link != @active and @was_refused_lately() { return false }
-  @damages_audio(rival) and not @damages_audio(link)
+  if @has_alarm(rival, :failed_test) { return not @damages_audio(link) }
+  (@has_alarm(rival, :severe_errors) or @has_alarm(rival, :no_frames)) and @is_clean(link)
 }
 
 fn Driver.damages_audio(self, link: Link) -> Bool {
   @has_alarm(link, :severe_errors) or @has_alarm(link, :failed_test)
+}
+
+fn Driver.is_clean(self, link: Link) -> Bool {
+  last = @last_unfit[Int(link)] else return true
+  @now - last >= clean_time
 }

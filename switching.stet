@@ -99,11 +99,11 @@ fn Driver.should_move_early(self) -> Bool {
 
 // Whether the calls are on a card that failed its test, and the standby is fit to take them. The
 // card may garble every frame, which is worse than a slip or a few errors.
-fn Driver.should_leave_card(self) -> Bool {
-  @has_failed_test(@active)
-    and Alarm.all.all(
-      alarm => alarm is :errors | :out_of_range or not @has_alarm(@standby(), alarm)
-    )
+fn Driver.should_leave_card(self) -> Bool { @has_failed_test(@active) and @is_fit(@standby()) }
+
+// Whether a link has no alarm but for a few errors, or for a delay that a realignment would mend.
+fn Driver.is_fit(self, link: Link) -> Bool {
+  Alarm.all.all(alarm => alarm is :errors | :out_of_range or not @has_alarm(link, alarm))
 }
 
 table is_better(standby: Health, active: Health) -> Bool {

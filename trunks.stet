@@ -89,7 +89,8 @@ pub unique type Driver {
   gaps: [GapCounter; 2] = [GapCounter(), GapCounter()],
   meters: [ErrorMeter; 2],
   monitors: [Monitor; 2] = [Monitor(), Monitor()],
-  loopback: Loopback? = none,  // A test is always of the standby.
+  last_unfit: [Size?; 2] = [none; 2],  // When each link last had an alarm that made it unfit.
+  loopback: Loopback? = none,          // A test is always of the standby.
   last_tests: [LastTest; 2] = [LastTest {}; 2],
   test_ends: [Size?; 2] = [none; 2],  // When each link last left loopback, with a verdict or not.
   tally: Tally = Tally(),
@@ -412,6 +413,7 @@ fn Driver.supervise(edit self, link: Link) {
 
   before = @monitors[Int(link)]
   @monitors[Int(link)].update(faults, @settings.restore_wait)
+  if not @is_fit(link) { @last_unfit[Int(link)] = @now }
   @record_changes(link, before)
 }
 

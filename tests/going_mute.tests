@@ -1,6 +1,7 @@
 // A link keeps going mute for long enough to raise "no frames", while the links can't be aligned.
 
 import random
+import trunks { Settings }
 import ../hardware { Link }
 import ../simulator { Cable }
 import ./audit { Audit }
@@ -99,4 +100,26 @@ test "whatever gaps both links keep having, the audit allows each realignment" (
     rig.send()
     _ = audit.service(edit rig)
   }
+}
+
+test "a link is clean a second after its last alarm, whatever the wait" {
+  var rig = Rig(10, 320, Settings { ..quick, restore_wait: each(0, 100_000) })
+  rig.simulator.route(:b).cable = each(:mute, :cut)
+  rig.run(20)
+  rig.simulator.route(:b).cable = :sound
+  while rig.driver.has_alarm(:b, :no_frames) { rig.run(1) }
+
+  // The last frame of A's gap is due just as that second ends, or one frame sooner.
+  is_in_time = each(false, true)
+  rig.run(8000 - 2 - 65 - 39 - if is_in_time { 0 } else { 1 })
+  keep_muting(edit rig, :a, 40, 1000, 1000)
+  expect rig.realignments().size == if is_in_time { 1 } else { 0 }
+}
+
+test "a link that has stopped is given up for one that isn't clean" {
+  var rig = with_b_out_of_range(300)
+  rig.blink(:b)
+  rig.simulator.route(:a).cable = :mute
+  rig.run(200)
+  expect rig.realignments() == [:b] and rig.driver.active is :b
 }

@@ -51,6 +51,16 @@ fn any_route(edit rng: random.Rng, cable: Cable) -> Route {
   Route { delay: [10, 50, 320][rng.below(3)], cable }
 }
 
+// A mended link's severe errors outlast its fault by up to two windows, and 80 frames to clear. The
+// second that it takes to be clean only starts then.
+fn outlast_errors(edit rig: Rig, link: Link, burst: Int) {
+  deadline = rig.driver.now + 2 * quick.error_limits.window + 80
+  while rig.driver.has_alarm(link, :severe_errors) {
+    expect rig.driver.now < deadline
+    rig.run_in_bursts(1, burst)
+  }
+}
+
 test "once the selector works, the calls find the one sound link within about a second" (
   seed: u32,
 ) {
@@ -70,6 +80,7 @@ test "once the selector works, the calls find the one sound link within about a 
   rig.simulator.route(sound) = any_route(edit rng, :sound)
   rig.simulator.route(sound.other()) = any_route(edit rng, failed_cables[rng.below(5)])
   burst = 1 + rng.below(16)
+  outlast_errors(edit rig, sound, burst)
   deadline = rig.driver.now + hardware.frames_per_second + 1000
   rig.run_in_bursts(300, burst)
   while not has_clear_audio(edit rig, burst) { expect rig.driver.now < deadline }
@@ -95,6 +106,7 @@ test "whatever state a locked-out link is in, the audio is clear if the other is
   rig.simulator.is_selector_stuck = false
   rig.simulator.route(:a) = any_route(edit rng, :sound)
   burst = 1 + rng.below(16)
+  outlast_errors(edit rig, :a, burst)
   deadline = rig.driver.now + hardware.frames_per_second + 1000
   rig.run_in_bursts(300, burst)
   while not has_clear_audio(edit rig, burst) { expect rig.driver.now < deadline }
