@@ -4,6 +4,7 @@ import trunks { Driver, ErrorLimits, Played, Settings }
 import ../hardware { Cards, Link, Samples, Selector }
 import ../journal { Cause, Event, Journal, Logbook }
 import ../simulator { Delay, Simulator }
+import ./ticker { CardUse, Ticker }
 
 // Short times, so that a test can sit through them.
 pub const quick = Settings {
@@ -114,11 +115,24 @@ pub fn Rig.send(edit self) {
   @calls_owed += 1
 }
 
-pub fn Rig.service(edit self) -> Played {
-  played = with Cards, Selector = edit @simulator, Journal = edit @logbook {
+fn Rig.lend_simulator(edit self, points: [CardUse]) -> Ticker {
+  Ticker { simulator: replace(edit @simulator, Simulator(0, 0)), points, sent: @sent }
+}
+
+fn Rig.take_back_simulator(edit self, take ticker: Ticker) {
+  @calls_owed += ticker.sent - @sent
+  @sent = ticker.sent
+  @simulator = take ticker.simulator
+}
+
+// A tick falls at each of these points that the call reaches.
+pub fn Rig.service(edit self, ticks_at: [CardUse] = []) -> Played {
+  var ticker = @lend_simulator(ticks_at)
+  played = with Cards, Selector = edit ticker, Journal = edit @logbook {
     with Selector = edit @tap { @driver.service() }
   }
 
+  @take_back_simulator(ticker)
   @calls_owed -= 1
   @listener.hear(@simulator.heard)
   expect (played is :frame(_)) == (@simulator.heard != hardware.silence)
