@@ -7,6 +7,7 @@ import ../journal { Alarm }
 import ./lockout_model { LockoutModel }
 import ./mismatch_model { MismatchModel }
 import ./rig { Rig }
+import ./ticker { CardUse }
 
 pub type Audit {
   recorded_link: Link,
@@ -28,12 +29,12 @@ pub fn Audit.new(rig: Rig) -> Audit {
   Audit { recorded_link: rig.simulator.selected, model: MismatchModel(rig.simulator.selected) }
 }
 
-pub fn Audit.service(edit self, edit rig: Rig) -> Played {
+pub fn Audit.service(edit self, edit rig: Rig, ticks_at: [CardUse] = []) -> Played {
   before = rig.simulator.selected
   was_aligned = rig.driver.is_aligned()
   @lockouts.check_requests(rig)
   requested = rig.logbook.entries.size
-  played = rig.service()
+  played = rig.service(ticks_at)
   @most_late = max(@most_late, rig.calls_owed)
   after = rig.simulator.selected
   if was_aligned or after != before { expect played is :frame(_) }

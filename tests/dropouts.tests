@@ -6,6 +6,7 @@ import ../hardware { Link }
 import ../journal { Alarm }
 import ../simulator { Cable }
 import ./rig { Rig }
+import ./ticker { CardUse }
 
 // Any error at all raises an alarm.
 const strict = Settings { error_limits: ErrorLimits { degraded: 1 } }
@@ -139,6 +140,25 @@ test "the ticks that a loopback hid raise no alarm, whenever they're made up or 
   expect alarms_on(rig, :b) == []
 }
 
+test "ticks that fall in any call of a test aren't held against its link, however it ends" {
+  set_time_limit(120s)
+  var rig = Rig(8, 48, strict)
+  point = CardUse { link: each(Link.all), earlier: each(0..7) }
+  ticks = List.filled(each(1, 15), point)
+  frames = each(0..=8)
+  rig.request_test(:b, if frames == 0 { ticks } else { [] })
+  if frames > 0 {
+    rig.run(frames - 1)
+    rig.simulator.route(:a).frames_to_damage = each(0, 1)  // One has the test abandoned.
+    rig.send()
+    _ = rig.service(ticks)
+  }
+
+  rig.catch_up()
+  rig.run(100)
+  expect alarms_on(rig, :b) == [] and rig.listener.is_flawless()
+}
+
 // Counts one link's errors from what the simulator does in each tick.
 type Tally {
   errors: Int = 0,
@@ -249,6 +269,33 @@ test "late calls never add an error, and hide none while the other link is sound
       if is_one_sound and tally.in_a_row >= 2 {
         expect has_alarm == (tally.errors >= limits.degraded)
       }
+    }
+  }
+}
+
+test "a tick during a call neither adds an error nor hides one" (seed: u32) {
+  var rng = random.new(seed)
+  limits = any_limits(edit rng)
+  var rig = Rig(48, rng.below(97), Settings { error_limits: limits })
+  link = Link.all[rng.below(2)]
+  history = any_history(edit rng, [:mute, :noisy(0)], 15)
+  var tally = Tally {}
+  for cable in history[..run_length] {
+    rig.simulator.route(link).cable = cable
+    tally.note_tick(rig, link)
+    sent = rig.sent
+    if rig.calls_owed > 0 {
+      _ = rig.service([CardUse { link: Link.all[rng.below(2)], earlier: rng.below(5) }])
+    }
+
+    if rig.sent == sent { rig.send() }
+    if rng.below(4) > 0 { continue }
+
+    rig.catch_up()
+    expect rig.driver.health(link.other()) is :healthy
+    if tally.in_a_row >= 2 {
+      expect rig.driver.has_alarm(link, :errors) == (tally.errors >= limits.degraded)
+      expect rig.driver.has_alarm(link, :severe_errors) == (tally.errors >= limits.severe)
     }
   }
 }

@@ -1,5 +1,5 @@
-// Long runs of random faults, requests and late calls, with every call audited. The simulator
-// panics if the calls ever meet a loopback.
+// Long runs of random faults, requests, late calls and ticks during calls, with every call audited.
+// The simulator panics if the calls ever meet a loopback.
 
 import random
 import trunks { Driver, ErrorLimits, Positive, Settings }
@@ -7,6 +7,7 @@ import ../hardware { FrameNumber, Link }
 import ../simulator { Cable, Route, Simulator }
 import ./audit { Audit }
 import ./rig { Listener, Rig, quick, voice }
+import ./ticker { CardUse }
 
 const cables: [Cable; 8] = [:sound, :sound, :sound, :cut, :mute, :noisy(0), :noisy(4), :noisy(60)]
 
@@ -57,11 +58,31 @@ fn Run.step(edit self) {
     @target_owed = [0, 0, 0, 1, 1, 1, @most_owed, @rng.below(@most_owed + 1)][@rng.below(8)]
   }
 
+  first = @rig.sent
   if @rig.calls_owed < @target_owed {
-    @sent_as.get_or_insert(@rig.simulator.next_number, []).push(@rig.sent)
     @rig.send()
-  } else if @audit.service(edit @rig) is :frame(number) {
-    expect @was_heard(number)
+    @note_sent(first)
+  } else {
+    played = @audit.service(edit @rig, @any_ticks())
+    @note_sent(first)
+    if played is :frame(number) { expect @was_heard(number) }
+  }
+}
+
+// Draws where ticks fall in a call, which they make no later than calls may be.
+fn Run.any_ticks(edit self) -> List<CardUse> {
+  var points = List<CardUse>()
+  while @rig.calls_owed + points.size < @most_owed and @rng.below(3) == 0 {
+    points.push(CardUse { link: @any_link(), earlier: @rng.below(@rig.calls_owed + 6) })
+  }
+
+  points
+}
+
+// Notes the numbers of the far end's latest frames, from this one on.
+fn Run.note_sent(edit self, first: Int) {
+  for n in first..@rig.sent {
+    @sent_as.get_or_insert(@rig.simulator.next_number -% u16(@rig.sent - n), []).push(n)
   }
 }
 

@@ -1,6 +1,6 @@
 // A driver on simulated hardware, with a listener who judges only by the audio that comes out.
 
-import trunks { Driver, ErrorLimits, Played, Settings }
+import trunks { Driver, ErrorLimits, Played, Refusal, Settings }
 import ../hardware { Cards, Link, Samples, Selector }
 import ../journal { Cause, Event, Journal, Logbook }
 import ../simulator { Delay, Simulator }
@@ -174,8 +174,14 @@ pub fn Rig.request_switch(edit self, to: Link) {
   with Cards, Selector = edit @simulator, Journal = edit @logbook { @driver.request_switch(to) }
 }
 
-pub fn Rig.request_test(edit self, link: Link) {
-  with Cards = edit @simulator, Journal = edit @logbook { @driver.request_test(link) }
+pub fn Rig.request_test(edit self, link: Link, ticks_at: [CardUse] = []) {
+  var ticker = @lend_simulator(ticks_at), refusal: Refusal? = none
+  with Cards = edit ticker, Journal = edit @logbook {
+    @driver.request_test(link) catch reason { refusal = reason }
+  }
+
+  @take_back_simulator(ticker)
+  if refusal is some(reason) { fail reason }
 }
 
 pub fn Rig.lock_out(edit self, link: Link) {

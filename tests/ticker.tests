@@ -52,9 +52,15 @@ pub Ticker is Cards {
 }
 
 pub Ticker is Selector {
-  fn position(edit self) -> Link { with Selector = edit @simulator { Selector.position() } }
+  fn position(edit self) -> Link {
+    with Selector = edit @simulator { Selector.position() }
+  }
 
-  fn select(edit self, link: Link) -> Selector.select { with Selector = edit @simulator { Selector.select(link) } }
+  fn select(edit self, link: Link) -> Selector.select {
+    with Selector = edit @simulator { Selector.select(link) }
+  }
 
-  fn play(edit self, a: Samples, b: Samples) { with Selector = edit @simulator { Selector.play(a, b) } }
+  fn play(edit self, a: Samples, b: Samples) {
+    with Selector = edit @simulator { Selector.play(a, b) }
+  }
 }
