@@ -203,6 +203,12 @@ spec fn has_lost_signal(link: Link) -> Bool {
   any Cards.status(card) returned status { card == link and not status.has_signal }
 }
 
+spec fn keeps_lost_signals(statuses: [CardStatus; 2]) -> Bool {
+  every Cards.status(link) returned status {
+    status.has_signal or not statuses[Int(link)].has_signal
+  }
+}
+
 // Whether a card was read until it had nothing left, or had given all that its queue can hold.
 spec fn has_emptied_queue(link: Link) -> Bool {
   Cards.receive(link) returned none or Cards.receive(link).calls.size >= hardware.queue_size

@@ -260,11 +260,11 @@ pub fn Driver.service(edit self) -> Played uses hardware.Cards, hardware.Selecto
     }
   }
 
-  @read_cards()
+  statuses = @read_cards()
   if @phase is :searching { @search() }
   @judge_test()
-  @supervise(:a)
-  @supervise(:b)
+  @supervise(:a, statuses[0])
+  @supervise(:b, statuses[1])
   first_link = @active
 
   // A link whose test has just ended isn't aligned, so a search only acts on earlier verdicts.
@@ -337,28 +337,55 @@ fn Driver.is_up_to_date(self, link: Link) -> Bool {
     and (newest +% 1 == @memory.due or @memory.has_all_until(link, newest))
 }
 
-fn Driver.read_cards(edit self) {
+// Collects both cards' frames and returns their registers, all as they were at one moment. A tick
+// between two reads would otherwise look like a gap on one link, or have an error counted twice.
+fn Driver.read_cards(edit self) -> [CardStatus; 2] {
   claim has_emptied_queue(:a) and has_emptied_queue(:b)
+  claim Cards.status(:a) called and Cards.status(:b) called and keeps_lost_signals(result)
   claim keeps_frames(old @memory, @memory) and stores_only_arrivals(old @memory, @memory)
   claim (@loopback is none) == (old @loopback is none)
   claim not has_recorded_switch() and not has_realigned()
 
-  frames = max(@collect_frames(:a), @collect_frames(:b))
+  var from_a = @collect_frames(:a), from_b = @collect_frames(:b)
+  var statuses = [Cards.status(:a), Cards.status(:b)]
+
+  // If more frames have come by now, the line has ticked, and this is simply a later call.
+  loop {
+    decreases 2 * hardware.queue_size - from_a - from_b
+
+    more_a = @collect_frames(:a, at_most: hardware.queue_size - from_a)
+    more_b = @collect_frames(:b, at_most: hardware.queue_size - from_b)
+    if more_a == 0 and more_b == 0 { break }
+    from_a += more_a
+    from_b += more_b
+    statuses = [read_status_again(:a, statuses[0]), read_status_again(:b, statuses[1])]
+  }
+
+  frames = max(from_a, from_b)
   ticks = @backlog.note_call(frames)
   for link in Link.all {
     @streams[Int(link)].note_ticks(ticks, is_looped: @is_under_test(link), is_in_doubt: frames == 0)
   }
+
+  statuses
+}
+
+// A loss of signal counts, even if it was over by the second reading.
+fn read_status_again(link: Link, earlier: CardStatus) -> CardStatus {
+  status = Cards.status(link)
+  CardStatus { ..status, has_signal: earlier.has_signal and status.has_signal }
 }
 
 // Empties a card's queue, and returns how many of the far end's frames were in it.
-fn Driver.collect_frames(edit self, link: Link) -> Ticks {
-  claim has_emptied_queue(link) and Cards.receive(link.other()) never called
+fn Driver.collect_frames(edit self, link: Link, at_most: Ticks = hardware.queue_size) -> Ticks {
+  claim at_most < hardware.queue_size or has_emptied_queue(link)
+  claim result <= at_most and Cards.receive(link.other()) never called
   claim keeps_frames(old @memory, @memory) and stores_only_arrivals(old @memory, @memory)
   claim (@loopback is none) == (old @loopback is none)
   claim not has_recorded_switch() and not has_realigned()
 
   var count = 0
-  for _ in 0..hardware.queue_size {
+  for _ in 0..at_most {
     arrival = Cards.receive(link) else break
     match arrival {
       :voice(frame) => {
@@ -389,13 +416,9 @@ fn Driver.is_out_of_range(self, link: Link) -> Bool {
   not @memory.has_room_for(first) or not @memory.has_room_for(first +% u16(@ahead(link)))
 }
 
-// Reads a card's registers, and raises or clears its link's alarms.
-fn Driver.supervise(edit self, link: Link) {
-  claim Cards.status(link) called
-  claim every Cards.status(asked) returned status {
-    asked == link and (status.has_signal or @health(link) is :failed)
-  }
-
+// Raises or clears a link's alarms.
+fn Driver.supervise(edit self, link: Link, status: CardStatus) {
+  claim status.has_signal or @health(link) is :failed
   claim reflects_faults(self, link)
   claim if @is_out_of_range(link) { @has_alarm(link, :out_of_range) }
   claim identical(@monitors[Int(link.other())], old @monitors[Int(link.other())])
@@ -403,7 +426,6 @@ fn Driver.supervise(edit self, link: Link) {
   claim keeps_wait(old self, self, link)
   claim not has_recorded_switch() and not has_realigned()
 
-  status = Cards.status(link)
   @count_errors(link, status)
   var faults: monitor.Faults = [false; Alarm.all.size]
   for alarm in Alarm.all { faults[Int(alarm)] = @has_fault(link, alarm, status) }
