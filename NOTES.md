@@ -11,7 +11,7 @@ None.
 5. A repaired link isn't trusted until it has been free of alarms for the whole wait.
 6. Every switch is recorded, with its cause.
 7. The calls don't stay on a card that failed its last test while the other link is delivering, and has no alarm but "errors" or "delay out of range", unless the selector is stuck.
-8. A link that keeps dropping frames raises an alarm, and neither tests nor calls up to 16 ticks late raise one on a sound link.
+8. A link that keeps dropping frames raises an alarm, though frames that are lost to a flapping delay raise none. Neither tests nor late calls raise one on a sound link, wherever in a call a tick falls, but each call must be less than 16 ticks late.
 9. If one card keeps garbling the audio from a mismatch on, and both links are otherwise sound and healthy, then within 1,000 frames of the mismatch that card has failed its test and doesn't have the calls, unless the selector is stuck or an operator intervenes, as by a lockout.
 10. A mismatch by itself never fails a link, and a switch that's made for it never loses or repeats a frame.
 11. Links that carry the same samples never have a mismatch, so the comparison changes nothing for them.
@@ -23,9 +23,9 @@ None.
 
 ## Other rules
 - The hardware has an E1's shape, 32 one-byte samples every 125 µs, with a 16-bit number on each frame. Both links and the driver run on one clock, and only the audio toward the operators is switched.
-- A link fails for no signal, 2 ms without frames in sequence, a delay that's out of range, a failed test or severe errors. If both links go quiet just after a test, the tested one gets up to 15 more ticks (rule 8).
+- A link fails for no signal, 2 ms without frames in sequence, a delay that's out of range, a failed test or severe errors. If both links go quiet just after a test, the tested one gets up to 15 more ticks (rule 8), and so it does if a tick falls during the call that ends its test.
 - A link stops being aligned as soon as one tick brings it no frame in sequence, before any alarm.
-- Calling `service` up to 16 ticks late isn't held against a link. Any later, and the frames that the cards drop count as errors on both. While it's late, and one link is missing frames, `skew()` may be off by up to 15.
+- A call of `service` that's less than 16 ticks late, from its start to its end, isn't held against a link. Any later, and the frames that the cards drop count as errors. While it's late, and one link is missing frames, `skew()` may be off by up to 15.
 - After calls that are never made up, the driver takes up to 15 more ticks to notice that neither link is delivering.
 - Each tick that brings a link no frame is one error, added by the time its frames are in sequence again. A frame that the card counted isn't counted twice. Nothing is added for ticks in a loopback, a gap that raises "no signal" or "no frames", the wait for a new driver's first frames, or a jump in the numbers. A tick that could be a sound link's, in a late call, isn't counted either (rule 8), and README.md lists those.
 - Errors are counted in fixed windows, so a burst that straddles two is split between them. An error alarm lasts until a whole window has had fewer than half the errors that raise it. Every alarm clears 10 ms after its fault has gone.

@@ -13,7 +13,7 @@ pub fn Backlog.new() -> Backlog { Backlog {} }
 
 // Takes the most frames that either card had for this call, and returns how many ticks are known to
 // have passed since the last one. That's several for a late call, and none for one that catches up.
-pub fn Backlog.note_call(edit self, frames: Ticks) -> Ticks {
+pub fn Backlog.note_call(edit self, frames: Size) -> Ticks {
   owed = (@calls_owed + frames - 1).clamp(0, hardware.queue_size - 1)
   ticks = owed + 1 - @calls_owed
   @calls_owed = owed

@@ -78,6 +78,8 @@ fn Driver.start_test(edit self) {
 
 // Sends the next probe of a running test, or starts one that's due.
 fn Driver.continue_testing(edit self) {
+  proved require @loopback is none or may_test_standby(self)
+
   claim if @is_under_test(@standby()) { may_test_standby(self) }
   claim follows_loopbacks(old self, self)
   claim not leaves_standby_untested(self, @now)
@@ -85,12 +87,10 @@ fn Driver.continue_testing(edit self) {
     not could_start_test(self, @now)
   }
 
-  if @loopback is none {
-    if @is_test_due() and not @is_resting(@standby()) and @can_spare_standby() { @start_test() }
-  } else if @can_spare_standby() {
+  if @loopback is not none {
     @send_probe()
-  } else {
-    @abandon_test()
+  } else if @is_test_due() and not @is_resting(@standby()) and @can_spare_standby() {
+    @start_test()
   }
 }
 
@@ -116,7 +116,9 @@ fn Driver.judge_test(edit self) {
   if verdict is :failed { @forget_differences() } else { @clear_suspect(link) }
 }
 
-fn Driver.abandon_test(edit self) {
+// Call it before choosing a link for the frame that's due, since ending a loopback reads a card.
+fn Driver.abandon_test_if_needed(edit self) {
+  if @loopback is none or (@can_spare_standby() and @memory.has_due_frame(@active)) { return }
   @end_loopback()
   @record(:test_abandoned(@standby()))
 }
@@ -127,4 +129,11 @@ fn Driver.end_loopback(edit self) {
   @loopback = none
   @test_ends[Int(link)] = @now
   @streams[Int(link)].note_gap()
+
+  // If the line has ticked since the cards were read, the loopback may have cost the link those
+  // frames too. The next call couldn't tell that from a gap, so the other card has to be asked now.
+  if Cards.receive(@active) is some(:voice(frame)) {
+    @memory.put(@active, frame)
+    @read_ahead = ReadAhead { link: @active, number: frame.number }
+  }
 }

@@ -116,7 +116,8 @@ table is_better(standby: Health, active: Health) -> Bool {
 
 // Moves the calls to the standby, unless the selector is stuck.
 fn Driver.switch_links(edit self, cause: Cause) {
-  if @loopback is not none { @abandon_test() }
+  proved require @loopback is none
+
   to = @standby()
   match Selector.select(to) {
     :latched => {

@@ -74,6 +74,10 @@ pub Refusal is Shown {
 
 type Phase = searching | filling(Size) | playing
 
+// A frame that was read ahead from the active link, just after the standby's loopback had ended.
+// It's in the delay memory already, but its tick is left to the next call.
+data ReadAhead { link: Link, number: FrameNumber }
+
 data LastTest { at: Size = 0, verdict: Verdict? = none }
 
 // It can't be copied, since a copy would go on believing in a selector that has since moved.
@@ -93,6 +97,7 @@ pub unique type Driver {
   loopback: Loopback? = none,          // A test is always of the standby.
   last_tests: [LastTest; 2] = [LastTest {}; 2],
   test_ends: [Size?; 2] = [none; 2],  // When each link last left loopback, with a verdict or not.
+  read_ahead: ReadAhead? = none,
   tally: Tally = Tally(),
   mismatch: Mismatch? = none,
   lockouts: [Bool; 2] = [false; 2],
@@ -265,6 +270,7 @@ pub fn Driver.service(edit self) -> Played uses hardware.Cards, hardware.Selecto
   @judge_test()
   @supervise(:a, statuses[0])
   @supervise(:b, statuses[1])
+  @abandon_test_if_needed()
   first_link = @active
 
   // A link whose test has just ended isn't aligned, so a search only acts on earlier verdicts.
@@ -346,6 +352,8 @@ fn Driver.read_cards(edit self) -> [CardStatus; 2] {
   claim (@loopback is none) == (old @loopback is none)
   claim not has_recorded_switch() and not has_realigned()
 
+  read_ahead = @read_ahead.take()
+  if read_ahead is some(frame) { @follow_number(frame.link, frame.number) }
   var from_a = @collect_frames(:a), from_b = @collect_frames(:b)
   var statuses = [Cards.status(:a), Cards.status(:b)]
 
@@ -361,10 +369,13 @@ fn Driver.read_cards(edit self) -> [CardStatus; 2] {
     statuses = [read_status_again(:a, statuses[0]), read_status_again(:b, statuses[1])]
   }
 
+  if read_ahead?.link == :a { from_a += 1 }
+  if read_ahead?.link == :b { from_b += 1 }
   frames = max(from_a, from_b)
   ticks = @backlog.note_call(frames)
   for link in Link.all {
-    @streams[Int(link)].note_ticks(ticks, is_looped: @is_under_test(link), is_in_doubt: frames == 0)
+    is_looped = @is_under_test(link) or read_ahead?.link == link.other()
+    @streams[Int(link)].note_ticks(ticks, is_looped, is_in_doubt: frames == 0)
   }
 
   statuses

@@ -102,9 +102,11 @@ pub fn Rig.settled(settings: Settings = Settings {}) -> Rig {
 }
 
 // Replaces the driver with a new one, on the hardware as the last one left it.
-pub fn Rig.restart(edit self) {
-  @driver = with Cards, Selector = edit @simulator { Driver.start(@settings) }
+pub fn Rig.restart(edit self, ticks_at: [CardUse] = []) {
+  var ticker = @lend_simulator(ticks_at)
+  @driver = with Cards, Selector = edit ticker { Driver.start(@settings) }
   @calls_owed = 0
+  @take_back_simulator(ticker)
   @listener = Listener {}
   @logbook = Logbook {}
 }

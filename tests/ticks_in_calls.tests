@@ -1,5 +1,6 @@
 // A call is so late that the line's next tick falls during it.
 
+import trunks { ErrorLimits, Settings }
 import ../hardware { Link }
 import ./rig { Rig }
 import ./ticker { CardUse }
@@ -44,4 +45,21 @@ test "real gaps are still counted, if ticks fall during calls" {
   phase = each(0, 1, 2)
   run_overtaken(edit rig, first_read_of_b, tick => tick % 100 == phase)
   expect rig.events() == [:alarm_raised(:b, :errors)] and rig.listener.is_flawless()
+}
+
+test "ticks that fall while a driver starts count no error" {
+  var rig = Rig(8, 48, Settings { error_limits: ErrorLimits { degraded: 1 } })
+  rig.restart(List.filled(each(1, 15), CardUse { link: each(Link.all), earlier: each(0..18) }))
+  if each(false, true) { rig.catch_up() }
+  rig.run(300)
+  expect rig.events() == [:test_started(:b), :test_passed(:b)] and rig.listener.is_flawless()
+}
+
+test "a tick after the first read of each card counts no error, even if their queues were full" {
+  var rig = Rig(8, 48, Settings { error_limits: ErrorLimits { degraded: 1 } })
+  rig.fall_behind(16)
+  _ = rig.service([CardUse { link: :b, earlier: each(1..=16) }])
+  rig.catch_up()
+  rig.run(100)
+  expect rig.events() == [] and rig.listener.is_flawless()
 }
