@@ -88,6 +88,40 @@ test "a locked-out link stands in for one damaged frame, and gives the calls str
   expect rig.events() == [] and rig.listener.is_flawless()
 }
 
+// A technician's test tone is on B.
+fn with_tone_on_locked_out_b() -> Rig {
+  var rig = Rig.settled()
+  rig.lock_out(:b)
+  rig.simulator.route(:b).altered_bits = 4
+  rig.run(8000)
+  _ = rig.events()
+  rig
+}
+
+test "after a brief cut, the calls leave a locked-out link at once, and the other's wait goes on" {
+  set_time_limit(120s)
+  var rig = with_tone_on_locked_out_b()
+  rig.simulator.route(:a).cable = :cut
+  rig.run(40)
+  rig.simulator.route(:a).cable = :sound
+  rig.run(90)
+  cleared = rig.logbook.entries.last_where(entry => entry.event is :alarm_cleared(:a, _))?.at
+  expect rig.switches() == [(:b, :alarm(:no_signal)), (:a, :locked_out)]
+  expect rig.driver.health(:a) is :waiting
+
+  rig.run(2_400_000)
+  expect rig.logbook.entries[0].at + 1 - 2_400_000 == cleared and rig.events() == [:trusted(:a)]
+  expect rig.listener.is_unbroken() and rig.listener.garbled <= 60
+}
+
+test "a locked-out link only plays the frames that a degraded one lacks" {
+  var rig = with_tone_on_locked_out_b()
+  rig.simulator.route(:a).cable = :noisy(399)
+  rig.run(80_000)
+  expect rig.listener.garbled == 200 and rig.listener.is_unbroken()
+  expect rig.driver.health(:a) is :degraded
+}
+
 // B is locked out but has the calls, and A is waiting after a repair.
 fn calls_on_locked_out_b() -> Rig {
   var rig = with_b_locked_out()
