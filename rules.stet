@@ -381,11 +381,11 @@ spec fn needs_standby(before: Driver, after: Driver) -> Bool {
     })
 }
 
-// Whether the calls are on a locked-out link, and the other is in service, healthy and aligned.
+// Whether the calls are on a locked-out link, and the other is in service, working and aligned.
 spec fn can_hand_back(driver: Driver) -> Bool {
   standby = driver.active.other()
   driver.is_locked_out(driver.active)
     and not driver.is_locked_out(standby)
-    and driver.health(standby) is :healthy
+    and driver.health(standby) is not :failed
     and driver.is_aligned()
 }

@@ -69,7 +69,7 @@ fn Driver.reason_to_switch(self) -> Cause? {
     result is not none or @health(@standby()) is not :healthy or not @is_aligned()
   }
 
-  // The calls leave a locked-out link as soon as the other is healthy and the links are aligned.
+  // The calls leave a locked-out link as soon as the links are aligned and the other hasn't failed.
   claim if can_hand_back(self) { result is not none }
   claim if result == :locked_out { can_hand_back(self) }
 

@@ -39,7 +39,7 @@ pub fn LockoutModel.check_service(self, rig: Rig, events: [Event], was_aligned: 
   }
 
   if @links == [active] and was_aligned and rig.driver.is_aligned() {
-    expect rig.driver.health(standby) is not :healthy or rig.simulator.is_selector_stuck
+    expect rig.driver.health(standby) is :failed or rig.simulator.is_selector_stuck
   }
 }
 
