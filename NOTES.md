@@ -8,7 +8,7 @@ None.
 2. The calls are never moved from a healthy link to a failed one, even if an operator asks.
 3. The link that carries the calls is never in a loopback test.
 4. Operators don't hear silence while a working link has the frame, unless the selector is stuck.
-5. A repaired link isn't trusted until it has been free of alarms for the whole wait.
+5. A repaired link isn't trusted until it has been free of alarms for the whole wait, except to take the calls back from a link that's locked out.
 6. Every switch is recorded, with its cause.
 7. The calls don't stay on a card that failed its last test while the other link is delivering, and has no alarm but "errors" or "delay out of range", unless the selector is stuck.
 8. A link that keeps dropping frames raises an alarm, though frames that are lost to a flapping delay raise none. Neither tests nor late calls raise one on a sound link, wherever in a call a tick falls, but each call must be less than 16 ticks late.
@@ -31,9 +31,9 @@ None.
 - Errors are counted in fixed windows, so a burst that straddles two is split between them. An error alarm lasts until a whole window has had fewer than half the errors that raise it. Every alarm clears 10 ms after its fault has gone.
 - A new driver trusts both links until it sees a fault. It remembers no wait, test, mismatch or lockout from an earlier one, so its first routine test of the standby is due at once, and stays due until a test has passed or failed. It needn't test the other link, since the comparison watches it. With `test_interval` set to none, there's no routine test.
 - There's no forced switch. Every request is routine.
-- A repaired link is used before its wait is over if the other has failed or lacks a frame. It gives the calls back as soon as the other is healthy and aligned.
+- A repaired link is used before its wait is over if the other has failed, lacks a frame or is locked out. It gives the calls back as soon as the other is healthy, aligned and in service.
 - The calls don't go back to a link just because it has been repaired, unless they're on one that's locked out.
-- A link that has stopped keeps the calls until its stored frames run out, which takes at most 32 ms. One that's still delivering, but isn't healthy, is left as soon as the other is healthy and aligned.
+- A link that has stopped keeps the calls until its stored frames run out, which takes at most 32 ms. One that's still delivering, but isn't healthy, is left as soon as the other is healthy, aligned and in service.
 - If both links have failed, each frame is played from whichever has it, even a locked-out standby. A frame that can't be played becomes A-law silence.
 - The timing comes from the first link to deliver, or the selected one if both do, and `max_skew` is measured from that link's delay at the time. A link that's out of range stays failed until its delay changes, the driver realigns or a new driver starts.
 - The calls leave a faulty card (rule 7) at the first frame that the other link has, aligned or not, if that link is in range. If it's out of range, the driver first realigns to it, as soon as it lacks the frame that's due. That may put the faulty link out of range, which is then the switch's cause. A stuck selector costs at most two pauses a second.
@@ -63,4 +63,4 @@ None.
 - The driver starts no test of a locked-out link, but one that's running goes on, and an operator's is judged like any other. A test that comes due starts after the release, as soon as the rules for tests allow.
 - A lockout doesn't touch a link's alarms, health or wait, or the comparison. While either link is locked out, a search starts no test and makes no switch or return. It carries on after the release.
 - A locked-out standby only takes the calls if it hasn't failed and has a frame that the active link lacks (rule 4), or to get them off a faulty card (rule 7). Being the healthier link isn't enough. If both links have failed, it takes them and is realigned to just as with no lockout (rule 16).
-- A link that has taken the calls stays locked out. They go back as soon as the other is healthy and the links are aligned, with the cause "locked out", unless there's another reason to switch. Until then the other link can be locked out too, and then they wait for its release.
+- A link that has taken the calls stays locked out. They go back as soon as the links are aligned and the other hasn't failed, even if it's waiting or degraded, with the cause "locked out" unless there's another reason to switch. Its wait goes on, and still counts for requests. Until then the other link can be locked out too, and then they wait for its release.

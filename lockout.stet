@@ -34,8 +34,9 @@ fn Driver.is_standby_barred(self) -> Bool {
   @is_locked_out(@standby()) and @memory.has_due_frame(@active) and not @should_leave_card()
 }
 
-// A locked-out link that had to take the calls gives them back once that can't be heard.
+// A locked-out link that had to take the calls gives them back once that can't be heard. It may be
+// carrying a test tone, so the other link needn't be healthy.
 fn Driver.reason_from_lockout(self) -> Cause? {
   if @is_locked_out(@standby()) or not @is_locked_out(@active) { return none }
-  if @health(@standby()) is :healthy and @is_aligned() { :locked_out } else { none }
+  if @health(@standby()) is not :failed and @is_aligned() { :locked_out } else { none }
 }

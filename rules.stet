@@ -74,9 +74,7 @@ spec fn is_true_cause(cause: Cause, before: Driver, after: Driver) -> Bool {
       and after.health(before.active) is :healthy | :waiting
     :not_yet_trusted => after.health(before.active) is :waiting
     :operator => false
-    :locked_out => before.is_locked_out(before.active)
-      and not before.is_locked_out(after.active)
-      and after.health(after.active) is :healthy
+    :locked_out => has_handed_back(before, after)
     :audio_differs | :both_cards_passed => are_both_healthy(after) and search_wants(before, cause)
   }
 }
@@ -379,6 +377,13 @@ spec fn needs_standby(before: Driver, after: Driver) -> Bool {
     or (after.last_tests[Int(before.active)].verdict is :failed and every alarm: Alarm {
       alarm is :errors | :out_of_range or not after.has_alarm(standby, alarm)
     })
+}
+
+// Whether the calls have left a locked-out link for one that's in service and hasn't failed.
+spec fn has_handed_back(before: Driver, after: Driver) -> Bool {
+  before.is_locked_out(before.active)
+    and not before.is_locked_out(after.active)
+    and after.health(after.active) is not :failed
 }
 
 // Whether the calls are on a locked-out link, and the other is in service, working and aligned.

@@ -213,11 +213,14 @@ pub fn Driver.service(edit self) -> Played uses hardware.Cards, hardware.Selecto
   claim every Cards.status(link) returned status { status.has_signal or @health(link) is :failed }
   claim reflects_faults(self, :a) and reflects_faults(self, :b)
 
-  // Until its wait is over, a link only takes calls from one that has failed or lacks the frame.
+  // Until its wait is over, a link only takes calls from one that has failed, lacks the frame or is
+  // locked out.
   claim every link: Link { keeps_wait(old self, self, link) }
   claim @settings == old @settings
   claim if @active != old @active and @health(@active) is not :healthy {
-    @health(old @active) is :failed or not has_frame_in_time(old @memory, old @active)
+    @health(old @active) is :failed
+      or not has_frame_in_time(old @memory, old @active)
+      or has_handed_back(old self, self)
   }
 
   // A test only starts or goes on while the calls can do without the standby, and not too often.

@@ -122,20 +122,23 @@ test "a locked-out link only plays the frames that a degraded one lacks" {
   expect rig.driver.health(:a) is :degraded
 }
 
-// B is locked out but has the calls, and A is waiting after a repair.
+// B is locked out but has the calls. A is delivering, but has failed for a burst of errors.
 fn calls_on_locked_out_b() -> Rig {
   var rig = with_b_locked_out()
-  rig.blink(:a)
-  expect rig.switches() == [(:b, :alarm(:no_signal))] and rig.driver.health(:a) is :waiting
+  rig.simulator.route(:a).frames_to_damage = 60
+  rig.run(300)
+  expect rig.switches() == [(:b, :alarm(:no_frames))] and rig.driver.health(:a) is :failed
   rig
 }
 
-test "the calls go back from a locked-out link once the other is trusted, and no sooner" {
+const a_is_mended: List<Text> = ["alarm on A cleared: severe errors", "alarm on A cleared: errors"]
+
+test "the calls go back from a locked-out link once the other's failure is over, and no sooner" {
   var rig = calls_on_locked_out_b()
   rig.run(778)
   expect rig.events() == []
   rig.run(1)
-  expect rig.story() == ["A is trusted again", "switched from B to A: locked out"]
+  expect rig.story() == a_is_mended + ["switched from B to A: locked out"]
   expect rig.listener.is_flawless()
 }
 
@@ -150,7 +153,7 @@ test "the calls stay on a link that's released while it has them" {
   var rig = calls_on_locked_out_b()
   rig.release(:b)
   rig.run(2000)
-  expect rig.events() == [:released(:b), :trusted(:a)]
+  expect rig.story() == ["B is released"] + a_is_mended + ["A is trusted again"]
 }
 
 test "requests about a locked-out link that has the calls are refused" {
@@ -179,5 +182,7 @@ test "a search waits while a locked-out link has the calls" {
   rig.alter(:a, 8)
   rig.run(2000)
   expect rig.story()
-    == ["the links' audio differs", "A is trusted again", "switched from B to A: locked out"]
+    == ["the links' audio differs"]
+      + a_is_mended
+      + ["switched from B to A: locked out", "A is trusted again"]
 }

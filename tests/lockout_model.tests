@@ -50,7 +50,7 @@ fn LockoutModel.check_event(self, rig: Rig, event: Event) {
       from = switch.to.other()
       if switch.cause is :audio_differs | :both_cards_passed { expect @links == [] }
       if switch.cause is :locked_out {
-        expect @links == [from] and rig.driver.health(switch.to) is :healthy
+        expect @links == [from] and rig.driver.health(switch.to) is not :failed
       }
 
       if @links.has(switch.to) and not must_leave_card(rig, from) {
