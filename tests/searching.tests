@@ -323,3 +323,52 @@ test "the return waits for a release" {
   rig.run(1)
   expect rig.switches() == [(:a, :both_cards_passed)] and rig.listener.is_unbroken()
 }
+
+// Runs for 80,000 frames after a release, and expects a search to take the calls away and back.
+fn expect_round_trip(edit rig: Rig) {
+  home = rig.driver.active.label
+  away = rig.driver.standby().label
+  _ = rig.events()
+  rig.listener = Listener { last: rig.listener.last }
+  rig.run(150)
+  expect rig.story() == [
+    "loopback test of {away} started",
+    "loopback test of {away} passed",
+    "switched from {home} to {away}: the links' audio differs",
+    "loopback test of {home} started",
+    "loopback test of {home} passed",
+    "both cards passed, but the links' audio differs",
+    "switched from {away} to {home}: both cards passed",
+  ]
+
+  rig.run(80_000 - 150)
+  expect rig.events() == [] and rig.listener.garbled < 100 and rig.listener.silent == 0
+}
+
+test "after a release, a search returns the calls to the link that an operator has just chosen" {
+  var rig = Rig.settled()
+  rig.lock_out(:b)
+  rig.simulator.route(:a).altered_bits = 4
+  rig.run(8000)
+  rig.release(:b)
+  rig.request_switch(:b)
+  expect_round_trip(edit rig)
+}
+
+test "after a release, a search returns the calls to the link that the lockout kept them on" {
+  set_time_limit(120s)
+  var rig = Rig.settled()
+  rig.lock_out(:b)
+  rig.simulator.route(:a).cable = :cut
+  rig.run(1000)
+  rig.simulator.route(:b).altered_bits = 4
+  rig.run(1000)
+  rig.simulator.route(:a).cable = :sound
+  release_at = rig.driver.now + 2_401_000
+  run_until_mismatch(edit rig)
+  expect rig.driver.active is :b
+  rig.run(release_at - rig.driver.now)
+  expect rig.driver.active is :a
+  rig.release(:b)
+  expect_round_trip(edit rig)
+}
