@@ -21,8 +21,9 @@ fn Driver.compare_copies(edit self) {
     (old self).has_mismatch() or not @has_mismatch()
   }
 
-  // A new mismatch suspects both cards, and no link's alarms or wait are touched.
+  // A new mismatch suspects both cards, has no move to undo, and touches no alarm or wait.
   claim (old self).has_mismatch() or not @has_mismatch() or (@is_suspect(:a) and @is_suspect(:b))
+  claim return_of(self) is none or return_of(self) == return_of(old self)
   claim identical(@monitors, old @monitors)
   claim not has_recorded_switch() and not has_realigned()
 

@@ -92,6 +92,15 @@ spec fn search_wants(driver: Driver, cause: Cause) -> Bool {
     }
 }
 
+// Where a search will take the calls back to, if both cards pass.
+spec fn return_of(driver: Driver) -> Link? { (try driver.mismatch).return_to }
+
+spec fn has_moved_for_search() -> Bool {
+  any Journal.record(entry) returned _ {
+    entry.event is :switched(switch) and switch.cause is :audio_differs
+  }
+}
+
 spec fn are_both_healthy(driver: Driver) -> Bool {
   driver.health(:a) is :healthy and driver.health(:b) is :healthy
 }

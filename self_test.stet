@@ -26,6 +26,7 @@ pub fn Driver.request_test(edit self, link: Link) fails Refusal
   claim @active == old @active and not has_recorded_switch() and follows_loopbacks(old self, self)
   claim spaces_tests(old self, self) and @now == old @now
   claim keeps_search(old self, self) and @lockouts == old @lockouts
+  claim return_of(self) == return_of(old self)
 
   if link == @active { fail :carries_calls }
   if @is_under_test(link) { fail :under_test }

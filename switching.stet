@@ -40,6 +40,9 @@ pub fn Driver.request_switch(edit self, to: Link) fails Refusal
   claim spaces_tests(old self, self) and @now == old @now
   claim keeps_search(old self, self)
 
+  // A search doesn't undo an operator's move.
+  claim return_of(self) == if @active == old @active { return_of(old self) } else { none }
+
   if @is_locked_out(to) { fail :locked_out }
   if to == @active { return }
 
@@ -117,6 +120,11 @@ table is_better(standby: Health, active: Health) -> Bool {
 // Moves the calls to the standby, unless the selector is stuck.
 fn Driver.switch_links(edit self, cause: Cause) {
   proved require @loopback is none
+
+  // A search notes each of its own moves, to be undone if both cards pass.
+  claim if @active != old @active and cause is :audio_differs and @is_suspect(old @active) {
+    return_of(self) == old @active
+  }
 
   to = @standby()
   match Selector.select(to) {

@@ -246,6 +246,11 @@ pub fn Driver.service(edit self) -> Played uses hardware.Cards, hardware.Selecto
 
   claim if mismatch_follows_count(old self) { mismatch_follows_count(self) }
 
+  // A search only ever has its own last move to undo.
+  claim return_of(self) is none
+    or return_of(self)
+      == if has_moved_for_search() { some(old @active) } else { return_of(old self) }
+
   // The calls and a loopback never meet.
   claim before Cards.start_loopback(link) {
     (link == old @active) == (Selector.select returned :latched)

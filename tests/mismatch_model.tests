@@ -6,10 +6,9 @@ import ../journal { Cause, Event }
 import ./rig { Rig }
 
 data Search {
-  began_on: Link,
   started: List<Link> = [],  // The cards whose tests have started since.
   cleared: List<Link> = [],
-  may_return: Bool = true,
+  taken_from: Link? = none,  // By the search's last move, while that's still to be undone.
 }
 
 pub type MismatchModel {
@@ -31,7 +30,7 @@ pub fn MismatchModel.is_suspect(self, link: Link) -> Bool {
 pub fn MismatchModel.wanted_switch(self) -> Cause? {
   search = try @search
   if search.cleared == [@active.other()] { return :audio_differs }
-  if search.cleared.size == 2 and search.may_return { :both_cards_passed } else { none }
+  if search.cleared.size == 2 and search.taken_from is not none { :both_cards_passed } else { none }
 }
 
 // Call it after each `service`, with all that's been recorded since the last in the rig's journal.
@@ -80,14 +79,15 @@ fn MismatchModel.follow(edit self, event: Event, rig: Rig) -> Event? {
   edit search = @search else return none
   had_suspects = search.cleared.size < 2
   match event {
-    :switched(switch) if switch.cause is :operator => search.may_return = false
+    :switched(switch) if switch.cause is :audio_differs => search.taken_from = switch.to.other()
+    :switched(switch) if switch.cause is :operator => search.taken_from = none
     :test_started(link) => search.started.push_unique(link)
     :test_passed(link) if search.started.has(link) => search.cleared.push_unique(link)
     else => {}
   }
 
   if search.cleared.size < 2 { return none }
-  if @active == search.began_on { search.may_return = false }
+  if search.taken_from == @active { search.taken_from = none }
   if had_suspects { :both_cards_passed } else { none }
 }
 
@@ -105,7 +105,7 @@ fn MismatchModel.compare(edit self, a: Samples, b: Samples, limit: Int?) -> Even
   @agreed = 0
   @differed += 1
   if limit != @differed { return none }
-  @search = Search { began_on: @active }
+  @search = Search {}
   @mismatches += 1
   :audio_differs
 }
