@@ -20,6 +20,7 @@ None.
 14. While no link is locked out, nothing is held back or moved for a lockout.
 15. The driver only moves the calls to a locked-out link if rule 4, rule 7 or rule 16 needs it to. Those outrank a lockout.
 16. When both links have failed, a lockout doesn't keep the calls off either.
+17. If both cards pass, a search undoes its own last move, and nobody else's.
 
 ## Other rules
 - The hardware has an E1's shape, 32 one-byte samples every 125 µs, with a 16-bit number on each frame. Both links and the driver run on one clock, and only the audio toward the operators is switched.
@@ -55,8 +56,8 @@ None.
 - A failed test of either card returns the count to zero, even before there's a mismatch or after both cards have passed. Any mismatch ends with no entry of its own.
 - A mismatch makes both cards suspect. A card is cleared by passing a test that started after the mismatch was recorded, whoever started it. A suspect standby is tested as soon as the rules for tests allow, whatever `test_interval` is.
 - If only the active card is suspect, the calls move as soon as the standby is healthy and the links are aligned.
-- Once both cards are cleared, the journal says so, and the mismatch isn't searched again, since the operators have been told of it and can listen. The calls go back, once, to the link that had them when it began, as soon as that's healthy and the links are aligned.
-- That return is dropped if an operator has moved the calls since the mismatch began, or if they're on that link at any time after both cards are cleared. A request that's refused, or is for the link that has the calls, doesn't count as a move.
+- Once both cards are cleared, the journal says so, and the mismatch isn't searched again, since the operators have been told of it and can listen. The calls go back, once, to the link that the search last took them from, as soon as that's healthy and the links are aligned.
+- There's no return if the search never moved the calls, if an operator has moved them since it last did, or if they're on that link at any time after both cards are cleared. A request that's refused, or is for the link that has the calls, doesn't count as a move.
 - Every other reason to switch comes before a search's, and the search carries on from wherever the calls are. A request doesn't stop it. When a mismatch ends, so do its search and any return, but a test that's running goes on to its verdict.
 - The standby can be locked out whatever its health, and stays so until it's released. Both are recorded. Locking out a link again, or releasing one that isn't locked out, does nothing.
 - A request to switch to a locked-out link is refused with "the link is locked out", ahead of any other refusal, and even if the calls are there. Locking out the link that has the calls is refused too, even if it's locked out already.

@@ -34,7 +34,7 @@ fn Driver.compare_copies(edit self) {
 
   if a == b { @tally.note_agreement() } else { @tally.note_difference() }
   if not @has_mismatch() and @tally.differed >= limit {
-    @mismatch = Mismatch(@active)
+    @mismatch = Mismatch()
     @record(:audio_differs)
   } else if @has_mismatch() and @tally.differed == 0 {
     @mismatch = none

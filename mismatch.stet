@@ -11,11 +11,11 @@ pub type Mismatch {
   // Tests run one at a time, so this says whether one that ends now began after the mismatch did.
   has_test_started: Bool = false,
 
-  // Where the calls go back to if both cards pass, unless there's no longer any need.
-  pub readonly return_to: Link?,
+  // The link that the search last took the calls from, while it has that move to undo.
+  pub readonly return_to: Link? = none,
 }
 
-pub fn Mismatch.new(active: Link) -> Mismatch { Mismatch { return_to: active } }
+pub fn Mismatch.new() -> Mismatch { Mismatch {} }
 
 pub fn Mismatch.is_suspect(self, link: Link) -> Bool { @suspects[Int(link)] }
 
@@ -28,14 +28,16 @@ pub fn Mismatch.note_test_passed(edit self, standby: Link) -> Bool {
   // A test that was already running may have sent its probes before the fault began.
   if not @has_test_started or not @is_suspect(standby) { return false }
   @suspects[Int(standby)] = false
-  if @has_suspects() { return false }
-  if @return_to != standby { @return_to = none }
-  true
+  not @has_suspects()
 }
 
 // An operator's choice stands. Once both cards have passed, any switch serves as the return.
-pub fn Mismatch.note_switch(edit self, cause: Cause) {
-  if cause is :operator or not @has_suspects() { @return_to = none }
+pub fn Mismatch.note_switch(edit self, from: Link, cause: Cause) {
+  if cause is :audio_differs {
+    @return_to = from
+  } else if cause is :operator or not @has_suspects() {
+    @return_to = none
+  }
 }
 
 // Why the calls should move to the standby, once it can take them.

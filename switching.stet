@@ -122,7 +122,7 @@ fn Driver.switch_links(edit self, cause: Cause) {
   proved require @loopback is none
 
   // A search notes each of its own moves, to be undone if both cards pass.
-  claim if @active != old @active and cause is :audio_differs and @is_suspect(old @active) {
+  claim if @active != old @active and cause is :audio_differs and @has_mismatch() {
     return_of(self) == old @active
   }
 
@@ -131,7 +131,7 @@ fn Driver.switch_links(edit self, cause: Cause) {
     :latched => {
       @active = to
       @is_selector_stuck = false
-      if edit @mismatch is some(mismatch) { mismatch.note_switch(cause) }
+      if edit @mismatch is some(mismatch) { mismatch.note_switch(from: to.other(), cause) }
       @record(:switched(Switch { to, first_frame: @memory.due, cause }))
     }
     :stuck => {

@@ -269,23 +269,48 @@ fn about_to_search() -> Rig {
   rig
 }
 
-test "an operator's switches don't stop the search, but do stop the return" {
+test "an operator's switches before the search's own stop neither the search nor the return" {
   var rig = about_to_search()
   rig.request_switch(:b)
   rig.request_switch(:a)
   rig.run(1000)
-  expect rig.story()[2..] == b_passes[1..] + a_passes_too and rig.driver.active is :b
+  expect rig.story()[2..] == whole_search[1..] and rig.driver.active is :a
 }
 
-test "if the search ends on the link where it began, there's no return, then or later" {
+test "the return is to where the search took the calls from, and not where the mismatch began" {
   var rig = about_to_search()
   rig.blink(:a)
   rig.run(700)
-  expect rig.logbook.entries.last()?.event == :both_cards_passed
-  expect rig.switches() == [(:b, :alarm(:no_signal)), (:a, :audio_differs)]
+  expect rig.switches()
+    == [(:b, :alarm(:no_signal)), (:a, :audio_differs), (:b, :both_cards_passed)]
+}
+
+test "if the search never moved the calls, there's no return, then or later" {
+  var rig = about_to_search()
+  rig.simulator.is_selector_stuck = true
+  rig.run(400)
+  rig.simulator.is_selector_stuck = false
   rig.blink(:a)
   rig.run(700)
+  expect rig.logbook.entries.any(entry => entry.event is :both_cards_passed)
   expect rig.switches() == [(:b, :alarm(:no_signal))]
+}
+
+test "an operator's switch after the search's own stops the return" {
+  var rig = about_to_search()
+  rig.run(243)
+  expect rig.driver.is_under_test(:a)
+
+  // A damaged frame on B ends A's test and sends the calls back, and the selector holds them there.
+  rig.simulator.route(:b).frames_to_damage = 1
+  rig.run(26)
+  rig.simulator.is_selector_stuck = true
+  rig.run(100)
+  rig.simulator.is_selector_stuck = false
+  rig.request_switch(:b)
+  rig.run(1000)
+  expect rig.logbook.entries.last()?.event == :both_cards_passed
+  expect rig.switches() == [(:b, :audio_differs), (:a, :missing_frame), (:b, :operator)]
 }
 
 test "a mismatch is recorded in a lockout, and searched after the release" {
