@@ -23,7 +23,7 @@ fn Driver.compare_copies(edit self) {
 
   // A new mismatch suspects both cards, has no move to undo, and touches no alarm or wait.
   claim (old self).has_mismatch() or not @has_mismatch() or (@is_suspect(:a) and @is_suspect(:b))
-  claim return_of(self) is none or return_of(self) == return_of(old self)
+  claim return_of(self) == if @has_mismatch() { return_of(old self) } else { none }
   claim identical(@monitors, old @monitors)
   claim not has_recorded_switch() and not has_realigned()
 

@@ -28,6 +28,14 @@ spec fn may_test_standby(driver: Driver) -> Bool {
     and (health is :healthy or driver.health(driver.active.other()) is :failed)
 }
 
+// Whether the standby may be tested now, and once the frame that's due has been played.
+spec fn test_may_go_on(driver: Driver) -> Bool {
+  may_test_standby(driver)
+    and driver.memory.has_due_frame(driver.active)
+    and driver.streams[Int(driver.active)].newest is some(newest)
+    and driver.memory.has_all_until(driver.active, newest)
+}
+
 // Whether the calls are on a card that failed its last test, while the other link is delivering and
 // has no alarm but for a few errors or its delay.
 spec fn must_leave_card(driver: Driver) -> Bool {

@@ -53,6 +53,15 @@ fn Driver.can_spare_standby(self) -> Bool {
   is_well_enough and @is_up_to_date(@active)
 }
 
+// The active link still has to be up to date once the frame that's due has been played.
+fn Driver.can_go_on_testing(self) -> Bool {
+  claim result == test_may_go_on(self)
+
+  @can_spare_standby()
+    and @streams[Int(@active)].newest is some(newest)
+    and @memory.has_all_until(@active, newest)
+}
+
 fn Driver.is_resting(self, link: Link) -> Bool {
   @test_ends[Int(link)] is some(end) and @now - end < rest_time
 }
@@ -84,6 +93,8 @@ fn Driver.continue_testing(edit self) {
   claim if @is_under_test(@standby()) { may_test_standby(self) }
   claim follows_loopbacks(old self, self)
   claim not leaves_standby_untested(self, @now)
+  claim return_of(self) == return_of(old self) and @has_mismatch() == (old self).has_mismatch()
+  claim not has_recorded_switch() and not has_realigned()
   claim if @is_suspect(@standby()) and are_both_in_service(self) {
     not could_start_test(self, @now)
   }
@@ -107,6 +118,7 @@ fn Driver.send_probe(edit self) {
 fn Driver.judge_test(edit self) {
   claim identical(@mismatch, old @mismatch) or @streams[Int(@standby())].newest is none
   claim identical(@tally, old @tally) or has_failed_card(self)
+  claim return_of(self) is none or return_of(self) == return_of(old self)
   claim if mismatch_follows_count(old self) { mismatch_follows_count(self) }
 
   verdict = @loopback?.verdict() else return
@@ -117,9 +129,7 @@ fn Driver.judge_test(edit self) {
   if verdict is :failed { @forget_differences() } else { @clear_suspect(link) }
 }
 
-// Call it before choosing a link for the frame that's due, since ending a loopback reads a card.
-fn Driver.abandon_test_if_needed(edit self) {
-  if @loopback is none or (@can_spare_standby() and @memory.has_due_frame(@active)) { return }
+fn Driver.abandon_test(edit self) {
   @end_loopback()
   @record(:test_abandoned(@standby()))
 }
@@ -130,9 +140,15 @@ fn Driver.end_loopback(edit self) {
   @loopback = none
   @test_ends[Int(link)] = @now
   @streams[Int(link)].note_gap()
+}
 
-  // If the line has ticked since the cards were read, the loopback may have cost the link those
-  // frames too. The next call couldn't tell that from a gap, so the other card has to be asked now.
+// If the line ticked after the cards were read, a loopback that has just ended may have cost its
+// link those frames too. The next call couldn't tell that from a gap, so this asks the other card.
+fn Driver.look_for_late_tick(edit self) {
+  claim @loopback is none or not test_may_go_on(old self) or test_may_go_on(self)
+  claim keeps_frames(old @memory, @memory) and stores_only_arrivals(old @memory, @memory)
+
+  if @test_ends[Int(@standby())] != @now { return }
   if Cards.receive(@active) is some(:voice(frame)) {
     @memory.put(@active, frame)
     @read_ahead = ReadAhead { link: @active, number: frame.number }

@@ -62,6 +62,8 @@ pub fn Driver.request_switch(edit self, to: Link) fails Refusal
 }
 
 fn Driver.reason_to_switch(self) -> Cause? {
+  claim result is none or (@phase is :playing and @memory.has_due_frame(@standby()))
+
   // A search moves the calls just when the standby is healthy and the links are aligned, unless
   // there's another reason to.
   claim if result is some(cause) and cause is :audio_differs | :both_cards_passed {
@@ -75,6 +77,11 @@ fn Driver.reason_to_switch(self) -> Cause? {
   // The calls leave a locked-out link as soon as the links are aligned and the other hasn't failed.
   claim if can_hand_back(self) { result is not none }
   claim if result == :locked_out { can_hand_back(self) }
+
+  // A test that wasn't abandoned doesn't stand in the way of a switch.
+  claim if @loopback is not none and test_may_go_on(self) and not @has_failed_test(@active) {
+    result is none
+  }
 
   standby = @standby()
   if @phase is not :playing or not @memory.has_due_frame(standby) { return none }
@@ -120,11 +127,6 @@ table is_better(standby: Health, active: Health) -> Bool {
 // Moves the calls to the standby, unless the selector is stuck.
 fn Driver.switch_links(edit self, cause: Cause) {
   proved require @loopback is none
-
-  // A search notes each of its own moves, to be undone if both cards pass.
-  claim if @active != old @active and cause is :audio_differs and @has_mismatch() {
-    return_of(self) == old @active
-  }
 
   to = @standby()
   match Selector.select(to) {

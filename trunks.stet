@@ -152,9 +152,12 @@ pub fn Driver.service(edit self) -> Played uses hardware.Cards, hardware.Selecto
   claim if (old self).is_aligned() { result == :frame(due) and not has_realigned() }
 
   // A realignment is a last resort, or the way off a faulty card. The journal gives its true slip.
-  claim not has_realigned()
-    or (old @phase is :playing
-      and (has_no_link_left(old self, self) or realigns_to_leave_card(old self, self)))
+  claim not has_realigned() or old @phase is :playing
+  claim if succeeds {
+    not has_realigned()
+      or has_no_link_left(old self, self)
+      or realigns_to_leave_card(old self, self)
+  }
 
   claim records_true_slip(old self, self)
 
@@ -246,7 +249,8 @@ pub fn Driver.service(edit self) -> Played uses hardware.Cards, hardware.Selecto
 
   claim if mismatch_follows_count(old self) { mismatch_follows_count(self) }
 
-  // A search only ever has its own last move to undo.
+  // A search has its own last move to undo, and no other.
+  claim if @has_mismatch() { return_of(self) == old @active or not has_moved_for_search() }
   claim return_of(self) is none
     or return_of(self)
       == if has_moved_for_search() { some(old @active) } else { return_of(old self) }
@@ -274,16 +278,31 @@ pub fn Driver.service(edit self) -> Played uses hardware.Cards, hardware.Selecto
   }
 
   statuses = @read_cards()
+  prove @phase == old @phase and @active == old @active and @memory.due == due
   if @phase is :searching { @search() }
   @judge_test()
   @supervise(:a, statuses[0])
   @supervise(:b, statuses[1])
-  @abandon_test_if_needed()
+  if @loopback is not none and not @can_go_on_testing() { @abandon_test() }
+  @look_for_late_tick()
+
+  // No card is read after this, so the memory has every frame that came in time.
+  prove keeps_frames(old @memory, @memory) or old @phase is :searching
+  prove stores_only_arrivals(old @memory, @memory)
+  prove not has_realigned() and not has_recorded_switch()
+  prove if @phase is :playing {
+    @memory.due == due
+      and @memory.has_due_frame(:a) == has_frame_in_time(old @memory, :a)
+      and @memory.has_due_frame(:b) == has_frame_in_time(old @memory, :b)
+  }
+
+  prove @loopback is none or not @has_failed_test(@active)
   first_link = @active
 
   // A link whose test has just ended isn't aligned, so a search only acts on earlier verdicts.
   prove identical(@mismatch, old @mismatch) or @streams[Int(@standby())].newest is none
   if @reason_to_switch() is some(cause) { @switch_links(cause) }
+  prove not has_moved_for_search() or return_of(self) == first_link
 
   // If only the standby has the frame, a failed link has just been refused a switch.
   prove if @has_run_dry() and @memory.has_due_frame(@standby()) {
@@ -292,13 +311,17 @@ pub fn Driver.service(edit self) -> Played uses hardware.Cards, hardware.Selecto
 
   // A switch always plays the frame that it was made for.
   if @active == first_link { @realign_if_needed() }
+  prove @loopback is none or test_may_go_on(self)
+  prove not has_realigned() or old @phase is :playing
   played = @play()
+  prove played is not :frame(_) or not has_realigned()
   prove if played is :frame(_) {
     @memory.has_due_frame(:a) == has_frame_in_time(old @memory, :a)
       and @memory.has_due_frame(:b) == has_frame_in_time(old @memory, :b)
   }
 
   if played is :frame(_) { @compare_copies() }
+  prove @loopback is none or test_may_go_on(self)
   @end_frame()
   @continue_testing()
   @now += 1
@@ -360,13 +383,14 @@ fn Driver.read_cards(edit self) -> [CardStatus; 2] {
   claim (@loopback is none) == (old @loopback is none)
   claim not has_recorded_switch() and not has_realigned()
 
-  read_ahead = @read_ahead.take()
-  if read_ahead is some(frame) { @follow_number(frame.link, frame.number) }
+  if @read_ahead is some(frame) { @follow_number(frame.link, frame.number) }
   var from_a = @collect_frames(:a), from_b = @collect_frames(:b)
   var statuses = [Cards.status(:a), Cards.status(:b)]
 
   // If more frames have come by now, the line has ticked, and this is simply a later call.
   loop {
+    invariant has_emptied_queue(:a) and has_emptied_queue(:b) and keeps_lost_signals(statuses)
+    invariant keeps_frames(old @memory, @memory) and stores_only_arrivals(old @memory, @memory)
     decreases 2 * hardware.queue_size - from_a - from_b
 
     more_a = @collect_frames(:a, at_most: hardware.queue_size - from_a)
@@ -377,16 +401,24 @@ fn Driver.read_cards(edit self) -> [CardStatus; 2] {
     statuses = [read_status_again(:a, statuses[0]), read_status_again(:b, statuses[1])]
   }
 
-  if read_ahead?.link == :a { from_a += 1 }
-  if read_ahead?.link == :b { from_b += 1 }
-  frames = max(from_a, from_b)
-  ticks = @backlog.note_call(frames)
-  for link in Link.all {
-    is_looped = @is_under_test(link) or read_ahead?.link == link.other()
-    @streams[Int(link)].note_ticks(ticks, is_looped, is_in_doubt: frames == 0)
+  @note_ticks(from_a, from_b)
+  statuses
+}
+
+// Works out how many ticks have passed since the last call, from the frames that each card had.
+fn Driver.note_ticks(edit self, from_a: Ticks, from_b: Ticks) {
+  read_ahead_from = @read_ahead.take()?.link
+  frames = match read_ahead_from {
+    none => max(from_a, from_b)
+    some(:a) => max(from_a + 1, from_b)
+    some(:b) => max(from_a, from_b + 1)
   }
 
-  statuses
+  ticks = @backlog.note_call(frames)
+  for link in Link.all {
+    is_looped = @is_under_test(link) or read_ahead_from == link.other()
+    @streams[Int(link)].note_ticks(ticks, is_looped, is_in_doubt: frames == 0)
+  }
 }
 
 // A loss of signal counts, even if it was over by the second reading.
@@ -519,6 +551,18 @@ fn Driver.play(edit self) -> Played {
       }
 
   claim (result is :frame(_)) == (old @phase is :playing and (old @memory).has_due_frame(@active))
+  claim Selector.play.calls.size == 1
+  claim if old @phase is :playing {
+    @phase is :playing and (result == :frame(@memory.due) or result == :lost(@memory.due))
+  } else {
+    result is :nothing
+  }
+
+  claim if old @phase is :filling(left) {
+    @phase == (if left == 0 { :playing } else { :filling(left - 1) })
+  } else {
+    @phase == old @phase
+  }
 
   due = @memory.due
   var played = Played.nothing
@@ -543,6 +587,8 @@ fn Driver.play(edit self) -> Played {
 fn Driver.end_frame(edit self) {
   claim @is_out_of_range(:a) == (old self).is_out_of_range(:a)
   claim @is_out_of_range(:b) == (old self).is_out_of_range(:b)
+  claim if test_may_go_on(old self) { may_test_standby(self) }
+  claim @memory.due == old @memory.due +% 1
 
   @memory.advance()
   for edit stream in @streams { stream.end_frame() }
