@@ -1,7 +1,7 @@
 # Notes
 
 ## Open questions
-None.
+- **Should a link that keeps going mute be given up even if its alarm has cleared when the gap is due?** Today it has to have "no frames" at that moment, as the ticket says. With the default `max_skew` it always does. At 95 or more, a gap of 16 to `max_skew` - 79 ticks can outlast the alarm in the delay memory, and is played as silence each time.
 
 ## Rules that must always hold
 1. While the links are aligned, a switch never loses or repeats a frame.

@@ -1,5 +1,5 @@
 // The devices that the driver runs: a line card for each of two links, and a selector that passes
-// one link's audio to the operators. No operation waits.
+// one link's audio to the operators. No operation waits, and the line may tick between any two.
 
 pub module
 

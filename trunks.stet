@@ -128,6 +128,7 @@ pub fn Driver.start(settings: Settings = Settings {}) -> Driver
 }
 
 // Does one frame's work. Call it once for each tick of the line's clock, which is every 125 µs.
+// A call has to end less than 16 ticks after its own, since a card holds only 16 frames.
 pub fn Driver.service(edit self) -> Played uses hardware.Cards, hardware.Selector, journal.Journal {
   spec due = old @memory.due
 

@@ -204,6 +204,18 @@ test "if the active route is at fault, the calls go back to it, and an operator 
   expect rig.story() == ["switched from A to B: an operator asked"] and rig.driver.has_mismatch()
 }
 
+test "locking out a link whose route is bad keeps the calls off it, but for a damaged frame" {
+  var rig = Rig.settled()
+  rig.simulator.route(:a).altered_bits = 4
+  rig.run(1000)
+  rig.request_switch(:b)
+  rig.lock_out(:a)
+  rig.listener = Listener {}
+  rig.simulator.route(:b).frames_to_damage = 1
+  rig.run(1000)
+  expect rig.driver.active is :b and rig.listener.garbled == 1 and rig.listener.is_unbroken()
+}
+
 // B's route is at fault, and both cards have just passed. The calls are still on B.
 fn about_to_return() -> Rig {
   var rig = Rig.settled(Settings { restore_wait: 1000 })
