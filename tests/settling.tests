@@ -40,6 +40,11 @@ test "at any pace of calls, sound cables give clear audio, and so does a standby
   rig.run_in_bursts(1000, burst)
   expect has_clear_audio(edit rig, burst)
   if rig.driver.health(rig.driver.standby()) is not :failed {
+    // A cut may lose the frames that a test made the standby miss, until those have been played.
+    if rig.logbook.entries.last() is some(entry) and entry.event is :test_passed(_) {
+      rig.run_in_bursts(max(entry.at + 256 - rig.driver.now, 0), burst)
+    }
+
     rig.simulator.route(rig.driver.active).cable = :cut
     expect has_clear_audio(edit rig, burst)
   }
