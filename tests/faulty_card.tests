@@ -1,9 +1,10 @@
-// The calls are on a card that failed its test, because the other link was cut.
+// A card has failed its test, and the other link has a fault of its own.
 
 import ../journal { Event }
 import ../simulator { Route }
 import ./rig { Listener, Rig }
 
+// B has the calls although it failed its test, because A was cut.
 fn calls_on_faulty_b() -> Rig {
   var rig = Rig(8, 48)
   rig.run(600)
@@ -68,4 +69,37 @@ test "the calls leave a faulty card for a link that's locked out, in range or no
   rig.listener = Listener {}
   rig.run(1000)
   expect rig.listener.is_flawless() and rig.listener.heard == 1000
+}
+
+// A bit stuck in B's card 1,000 frames ago, and B has failed a test for it.
+fn with_faulty_standby() -> Rig {
+  var rig = Rig.settled()
+  rig.simulator.route(:b).stuck_bits = 4
+  rig.run(1000)
+  expect rig.events().has(:test_failed(:b))
+  rig
+}
+
+test "a mended standby isn't tested again while the active link keeps lacking frames" {
+  var rig = with_faulty_standby()
+  rig.simulator.route(:b).stuck_bits = 0
+  rig.simulator.route(:a).cable = :noisy(49)
+  rig.run(24_000)
+  expect rig.events() == [:alarm_raised(:a, :errors)]
+  expect rig.driver.health(:b) is :failed and rig.listener.silent == 479
+  expect rig.request_test(:b) fails :standby_needed
+  expect rig.request_switch(:b) fails :link_failed
+}
+
+test "a faulty card takes the calls from a link with severe errors, and keeps them" {
+  var rig = with_faulty_standby()
+  rig.simulator.route(:a).cable = :noisy(8)
+  var frames_on_b = 0
+  for _ in 0..24_000 {
+    rig.run(1)
+    if rig.driver.active is :b { frames_on_b += 1 }
+    expect rig.listener.garbled == frames_on_b
+  }
+
+  expect rig.switches() == [(:b, :alarm(:severe_errors))]
 }

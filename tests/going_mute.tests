@@ -123,3 +123,16 @@ test "a link that has stopped is given up for one that isn't clean" {
   rig.run(200)
   expect rig.realignments() == [:b] and rig.driver.active is :b
 }
+
+test "with the largest max_skew, a link keeps the calls if its alarm clears before each gap is due" {
+  var rig = Rig.settled(Settings { max_skew: 127 })
+  rig.simulator.route(:b).delay = 300
+  rig.run(1000)
+  gap = each(48, 49)
+  keep_muting(edit rig, :a, gap, 200, 8000)
+  if gap == 48 {
+    expect rig.listener.silent == 1920 and rig.realignments() == [] and rig.switches() == []
+  } else {
+    expect rig.listener.silent == 129 and rig.realignments() == [:b] and rig.driver.active is :b
+  }
+}

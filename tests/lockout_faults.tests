@@ -1,5 +1,6 @@
 // The active link gets a fault while the standby is locked out.
 
+import trunks { Settings }
 import ../simulator { Route }
 import ./rig { Listener, Rig, quick }
 
@@ -185,4 +186,37 @@ test "a search waits while a locked-out link has the calls" {
     == ["the links' audio differs"]
       + a_is_mended
       + ["switched from B to A: locked out", "A is trusted again"]
+}
+
+test "a jump in the numbers leaves the calls on a locked-out link until it fails" {
+  var rig = Rig.settled()
+  rig.lock_out(:b)
+  rig.simulator.next_number +%= 200
+  rig.run(8000)
+  expect rig.listener.silent == 200 and rig.realignments() == []
+  expect rig.switches() == [(:b, :alarm(:out_of_range))]
+  expect rig.request_switch(:a) fails :link_failed
+
+  rig.simulator.route(:b).cable = :cut
+  rig.run(1000)
+  expect rig.logbook.entries.any(entry => entry.event == :realigned(:a, 266))
+  expect rig.realignments() == [:a] and rig.driver.active is :a and rig.listener.silent == 200 + 66
+}
+
+test "a locked-out link keeps the calls for 74 frames if the other's routine test is due" {
+  var rig = Rig.settled(Settings { test_interval: 2000 })
+  rig.lock_out(:b)
+  rig.run(2000)
+  _ = rig.events()
+  rig.simulator.route(:a).frames_to_damage = 1
+  rig.run(1000)
+  times = rig.logbook.entries.map(entry => entry.at)
+  expect rig.story() == [
+    "switched from A to B: a frame was missing",
+    "loopback test of A started",
+    "loopback test of A passed",
+    "switched from B to A: locked out",
+  ]
+
+  expect times[1] == times[0] and times[3] == times[0] + 74 and rig.listener.is_flawless()
 }

@@ -91,3 +91,16 @@ test "each link records just the far end's jumps back of 1 to 255, at any pace o
     if cut == link { expect recorded == [] } else { expect recorded == expected }
   }
 }
+
+test "a link whose delay flaps loses half its frames, and stays healthy" {
+  var rig = Rig.settled()
+  rig.simulator.route(:a).cable = :cut
+  for tick in 0..8000 {
+    rig.simulator.route(:b).delay = if tick % 40 < 20 { 28 } else { 48 }
+    rig.run(1)
+    expect rig.driver.health(:b) is :healthy
+  }
+
+  expect rig.driver.active is :b and rig.listener.silent == 3975
+  expect jumps(rig) == List.filled(200, "numbers on B went back by 20")
+}

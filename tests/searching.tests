@@ -1,9 +1,10 @@
 // The search that follows a mismatch.
 
 import trunks { Settings }
-import ../hardware { Link }
+import ../hardware { Cards, Link, Selector }
+import ../journal { Journal }
 import ../simulator { Simulator }
-import ./rig { Listener, Rig }
+import ./rig { Listener, Rig, voice }
 
 const b_passes: List<Text> = [
   "the links' audio differs",
@@ -408,4 +409,40 @@ test "after a release, a search returns the calls to the link that the lockout k
   expect rig.driver.active is :a
   rig.release(:b)
   expect_round_trip(edit rig)
+}
+
+test "a failed test that doesn't explain a mismatch ends it, and leaves the calls on the bad route" {
+  var rig = Rig.settled()
+  rig.simulator.route(:b).altered_bits = 4
+  rig.simulator.route(:a).loses_probes = true
+  rig.run(4000)
+  expect rig.story() == b_passes + a_is_caught and rig.listener.garbled == 3934
+  expect rig.driver.active is :b and rig.driver.health(:b) is :healthy
+  expect not rig.driver.has_mismatch() and rig.request_switch(:a) fails :link_failed
+}
+
+// Runs without the rig's listener, who would take the far end's silence for lost frames. Returns
+// how many of the frames were played from B.
+fn run_unheard(edit rig: Rig, frames: Int, is_silent: Bool) -> Int {
+  var frames_on_b = 0
+  for n in 0..frames {
+    rig.simulator.send(if is_silent { hardware.silence } else { voice(n) })
+    played = with Cards, Selector = edit rig.simulator, Journal = edit rig.logbook {
+      rig.driver.service()
+    }
+
+    expect played is :frame(_)
+    if rig.driver.active is :b { frames_on_b += 1 }
+  }
+
+  frames_on_b
+}
+
+test "a quiet second ends a mismatch, and the next sound starts a new search" {
+  var rig = Rig.settled()
+  rig.simulator.route(:b).altered_bits = 4
+  expect run_unheard(edit rig, 4000, is_silent: false) == 74 and rig.story() == whole_search
+  expect run_unheard(edit rig, 12_000, is_silent: true) == 0
+  expect rig.story() == ["the links' audio agrees again"]
+  expect run_unheard(edit rig, 4000, is_silent: false) == 74 and rig.story() == whole_search
 }
