@@ -5,7 +5,7 @@
 
 pub module
 
-part comparing, lockout, realigning, rules, self_test, switching
+part alarms, comparing, lockout, playing, reading, realigning, rules, self_test, switching
 
 import ./backlog { Backlog, Ticks }
 import ./delay_memory { DelayMemory }
@@ -71,8 +71,6 @@ pub table Refusal | label: Str {
 pub Refusal is Shown {
   fn text(self) -> Text { @label }
 }
-
-type Phase = searching | filling(Size) | playing
 
 // A frame that was read ahead from the active link, just after the standby's loopback had ended.
 // It's in the delay memory already, but its tick is left to the next call.
@@ -375,222 +373,9 @@ fn Driver.is_up_to_date(self, link: Link) -> Bool {
     and (newest +% 1 == @memory.due or @memory.has_all_until(link, newest))
 }
 
-// Collects both cards' frames and returns their registers, all as they were at one moment. A tick
-// between two reads would otherwise look like a gap on one link, or have an error counted twice.
-fn Driver.read_cards(edit self) -> [CardStatus; 2] {
-  claim has_emptied_queue(:a) and has_emptied_queue(:b)
-  claim Cards.status(:a) called and Cards.status(:b) called and keeps_lost_signals(result)
-  claim keeps_frames(old @memory, @memory) and stores_only_arrivals(old @memory, @memory)
-  claim (@loopback is none) == (old @loopback is none)
-  claim not has_recorded_switch() and not has_realigned()
-
-  if @read_ahead is some(frame) { @follow_number(frame.link, frame.number) }
-  var from_a = @collect_frames(:a), from_b = @collect_frames(:b)
-  var statuses = [Cards.status(:a), Cards.status(:b)]
-
-  // If more frames have come by now, the line has ticked, and this is simply a later call.
-  loop {
-    invariant has_emptied_queue(:a) and has_emptied_queue(:b) and keeps_lost_signals(statuses)
-    invariant keeps_frames(old @memory, @memory) and stores_only_arrivals(old @memory, @memory)
-    decreases 2 * hardware.queue_size - from_a - from_b
-
-    more_a = @collect_frames(:a, at_most: hardware.queue_size - from_a)
-    more_b = @collect_frames(:b, at_most: hardware.queue_size - from_b)
-    if more_a == 0 and more_b == 0 { break }
-    from_a += more_a
-    from_b += more_b
-    statuses = [read_status_again(:a, statuses[0]), read_status_again(:b, statuses[1])]
-  }
-
-  @note_ticks(from_a, from_b)
-  statuses
-}
-
-// Works out how many ticks have passed since the last call, from the frames that each card had.
-fn Driver.note_ticks(edit self, from_a: Ticks, from_b: Ticks) {
-  read_ahead_from = @read_ahead.take()?.link
-  frames = match read_ahead_from {
-    none => max(from_a, from_b)
-    some(:a) => max(from_a + 1, from_b)
-    some(:b) => max(from_a, from_b + 1)
-  }
-
-  ticks = @backlog.note_call(frames)
-  for link in Link.all {
-    is_looped = @is_under_test(link) or read_ahead_from == link.other()
-    @streams[Int(link)].note_ticks(ticks, is_looped, is_in_doubt: frames == 0)
-  }
-}
-
-// A loss of signal counts, even if it was over by the second reading.
-fn read_status_again(link: Link, earlier: CardStatus) -> CardStatus {
-  status = Cards.status(link)
-  CardStatus { ..status, has_signal: earlier.has_signal and status.has_signal }
-}
-
-// Empties a card's queue, and returns how many of the far end's frames were in it.
-fn Driver.collect_frames(edit self, link: Link, at_most: Ticks = hardware.queue_size) -> Ticks {
-  claim at_most < hardware.queue_size or has_emptied_queue(link)
-  claim result <= at_most and Cards.receive(link.other()) never called
-  claim keeps_frames(old @memory, @memory) and stores_only_arrivals(old @memory, @memory)
-  claim (@loopback is none) == (old @loopback is none)
-  claim not has_recorded_switch() and not has_realigned()
-
-  var count = 0
-  for _ in 0..at_most {
-    arrival = Cards.receive(link) else break
-    match arrival {
-      :voice(frame) => {
-        @follow_number(link, frame.number)
-        @memory.put(link, frame)
-        count += 1
-      }
-      :echo(samples) => if link != @active and edit @loopback is some(test) {
-        test.note_echo(samples)
-      }
-    }
-  }
-
-  count
-}
-
-fn Driver.follow_number(edit self, link: Link, number: FrameNumber) {
-  claim not has_recorded_switch() and not has_realigned()
-
-  @streams[Int(link)].note_frame(number)
-  if @streams[Int(link)].take_jump() is some(size) { @record(:numbers_went_back(link, size)) }
-}
-
 // Whether a link is delivering frames too early or too late for the delay memory. A late call finds
 // several at once, and the first and the last both have to fit.
 fn Driver.is_out_of_range(self, link: Link) -> Bool {
   first = @position(link) else return false
   not @memory.has_room_for(first) or not @memory.has_room_for(first +% u16(@ahead(link)))
-}
-
-// Raises or clears a link's alarms.
-fn Driver.supervise(edit self, link: Link, status: CardStatus) {
-  claim status.has_signal or @health(link) is :failed
-  claim reflects_faults(self, link)
-  claim if @is_out_of_range(link) { @has_alarm(link, :out_of_range) }
-  claim identical(@monitors[Int(link.other())], old @monitors[Int(link.other())])
-  claim identical(@meters[Int(link.other())], old @meters[Int(link.other())])
-  claim keeps_wait(old self, self, link)
-  claim not has_recorded_switch() and not has_realigned()
-
-  @count_errors(link, status)
-  var faults: monitor.Faults = [false; Alarm.all.size]
-  for alarm in Alarm.all { faults[Int(alarm)] = @has_fault(link, alarm, status) }
-
-  // In nearly every frame, there's nothing to raise or to count down.
-  if @health(link) is :healthy and not faults.has(true) { return }
-
-  before = @monitors[Int(link)]
-  @monitors[Int(link)].update(faults, @settings.restore_wait)
-  if not @is_fit(link) { @last_unfit[Int(link)] = @now }
-  @record_changes(link, before)
-}
-
-fn Driver.count_errors(edit self, link: Link, status: CardStatus) {
-  edit meter = @meters[Int(link)]
-  counted = meter.newly_counted(status)
-  missed = @gaps[Int(link)].update(@streams[Int(link)], counted, status.has_signal)
-  meter.update(status, @settings.error_limits, missed)
-}
-
-fn Driver.has_fault(self, link: Link, alarm: Alarm, status: CardStatus) -> Bool {
-  match alarm {
-    :no_signal => not status.has_signal
-    :no_frames => @streams[Int(link)].has_stopped()
-    :out_of_range => @is_out_of_range(link)
-    :failed_test => @has_failed_test(link)
-    :severe_errors => @meters[Int(link)].is_severe
-    :errors => @meters[Int(link)].is_degraded
-  }
-}
-
-fn Driver.record_changes(self, link: Link, before: Monitor) {
-  claim not has_recorded_switch() and not has_realigned()
-
-  for alarm in Alarm.all {
-    is_raised = @has_alarm(link, alarm)
-    if is_raised == before.has(alarm) { continue }
-    @record(if is_raised { :alarm_raised(link, alarm) } else { :alarm_cleared(link, alarm) })
-  }
-
-  if @health(link) is :healthy and before.health() is not :healthy { @record(:trusted(link)) }
-}
-
-fn Driver.search(edit self) {
-  link = if @position(@active) is none { @standby() } else { @active }
-  if @position(link) is some(position) { @lock_to(position, @ahead(link)) }
-}
-
-// Takes the timing from a link's position, and starts afresh with the next frame to arrive. The
-// pause also has to cover those that the link is ahead by, since they've been read already.
-fn Driver.lock_to(edit self, position: FrameNumber, ahead: stream.Ahead) {
-  wait = @settings.max_skew + 1
-  @memory = DelayMemory(position -% u16(wait))
-  @phase = :filling(wait + ahead)
-}
-
-fn Driver.play(edit self) -> Played {
-  // The selector is fed each link's copy of the frame that's due.
-  claim before Selector.play(a, b) {
-    if old @phase is :playing {
-      a == ((old @memory).get(:a, old @memory.due) else hardware.silence)
-        and b == ((old @memory).get(:b, old @memory.due) else hardware.silence)
-    }
-  }
-
-  claim last Selector.play(a, b) returned _
-    and (if @active is :a { a } else { b })
-      == if result is :frame(number) {
-        (old @memory).get(@active, number) else hardware.silence
-      } else {
-        hardware.silence
-      }
-
-  claim (result is :frame(_)) == (old @phase is :playing and (old @memory).has_due_frame(@active))
-  claim Selector.play.calls.size == 1
-  claim if old @phase is :playing {
-    @phase is :playing and (result == :frame(@memory.due) or result == :lost(@memory.due))
-  } else {
-    result is :nothing
-  }
-
-  claim if old @phase is :filling(left) {
-    @phase == (if left == 0 { :playing } else { :filling(left - 1) })
-  } else {
-    @phase == old @phase
-  }
-
-  due = @memory.due
-  var played = Played.nothing
-  if @phase is :playing {
-    played = if @memory.has_due_frame(@active) { :frame(due) } else { :lost(due) }
-    Selector.play(
-      @memory.get(:a, due) else hardware.silence,
-      @memory.get(:b, due) else hardware.silence,
-    )
-  } else {
-    Selector.play(hardware.silence, hardware.silence)
-  }
-
-  if @phase is :filling(left) {
-    @phase = if left == 0 { :playing } else { :filling(left - 1) }
-  }
-
-  played
-}
-
-// The memory and the streams move on together, so each link stays as it was judged.
-fn Driver.end_frame(edit self) {
-  claim @is_out_of_range(:a) == (old self).is_out_of_range(:a)
-  claim @is_out_of_range(:b) == (old self).is_out_of_range(:b)
-  claim if test_may_go_on(old self) { may_test_standby(self) }
-  claim @memory.due == old @memory.due +% 1
-
-  @memory.advance()
-  for edit stream in @streams { stream.end_frame() }
 }

@@ -1,0 +1,89 @@
+// Reads the cards into the delay memory, and has each link's stream follow its frames' numbers.
+
+part of trunks
+
+// Collects both cards' frames and returns their registers, all as they were at one moment. A tick
+// between two reads would otherwise look like a gap on one link, or have an error counted twice.
+fn Driver.read_cards(edit self) -> [CardStatus; 2] {
+  claim has_emptied_queue(:a) and has_emptied_queue(:b)
+  claim Cards.status(:a) called and Cards.status(:b) called and keeps_lost_signals(result)
+  claim keeps_frames(old @memory, @memory) and stores_only_arrivals(old @memory, @memory)
+  claim (@loopback is none) == (old @loopback is none)
+  claim not has_recorded_switch() and not has_realigned()
+
+  if @read_ahead is some(frame) { @follow_number(frame.link, frame.number) }
+  var from_a = @collect_frames(:a), from_b = @collect_frames(:b)
+  var statuses = [Cards.status(:a), Cards.status(:b)]
+
+  // If more frames have come by now, the line has ticked, and this is simply a later call.
+  loop {
+    invariant has_emptied_queue(:a) and has_emptied_queue(:b) and keeps_lost_signals(statuses)
+    invariant keeps_frames(old @memory, @memory) and stores_only_arrivals(old @memory, @memory)
+    decreases 2 * hardware.queue_size - from_a - from_b
+
+    more_a = @collect_frames(:a, at_most: hardware.queue_size - from_a)
+    more_b = @collect_frames(:b, at_most: hardware.queue_size - from_b)
+    if more_a == 0 and more_b == 0 { break }
+    from_a += more_a
+    from_b += more_b
+    statuses = [read_status_again(:a, statuses[0]), read_status_again(:b, statuses[1])]
+  }
+
+  @note_ticks(from_a, from_b)
+  statuses
+}
+
+// A loss of signal counts, even if it was over by the second reading.
+fn read_status_again(link: Link, earlier: CardStatus) -> CardStatus {
+  status = Cards.status(link)
+  CardStatus { ..status, has_signal: earlier.has_signal and status.has_signal }
+}
+
+// Empties a card's queue, and returns how many of the far end's frames were in it.
+fn Driver.collect_frames(edit self, link: Link, at_most: Ticks = hardware.queue_size) -> Ticks {
+  claim at_most < hardware.queue_size or has_emptied_queue(link)
+  claim result <= at_most and Cards.receive(link.other()) never called
+  claim keeps_frames(old @memory, @memory) and stores_only_arrivals(old @memory, @memory)
+  claim (@loopback is none) == (old @loopback is none)
+  claim not has_recorded_switch() and not has_realigned()
+
+  var count = 0
+  for _ in 0..at_most {
+    arrival = Cards.receive(link) else break
+    match arrival {
+      :voice(frame) => {
+        @follow_number(link, frame.number)
+        @memory.put(link, frame)
+        count += 1
+      }
+      :echo(samples) => if link != @active and edit @loopback is some(test) {
+        test.note_echo(samples)
+      }
+    }
+  }
+
+  count
+}
+
+fn Driver.follow_number(edit self, link: Link, number: FrameNumber) {
+  claim not has_recorded_switch() and not has_realigned()
+
+  @streams[Int(link)].note_frame(number)
+  if @streams[Int(link)].take_jump() is some(size) { @record(:numbers_went_back(link, size)) }
+}
+
+// Works out how many ticks have passed since the last call, from the frames that each card had.
+fn Driver.note_ticks(edit self, from_a: Ticks, from_b: Ticks) {
+  read_ahead_from = @read_ahead.take()?.link
+  frames = match read_ahead_from {
+    none => max(from_a, from_b)
+    some(:a) => max(from_a + 1, from_b)
+    some(:b) => max(from_a, from_b + 1)
+  }
+
+  ticks = @backlog.note_call(frames)
+  for link in Link.all {
+    is_looped = @is_under_test(link) or read_ahead_from == link.other()
+    @streams[Int(link)].note_ticks(ticks, is_looped, is_in_doubt: frames == 0)
+  }
+}
