@@ -5,7 +5,13 @@
 
 pub module
 
-part alarms, comparing, lockout, playing, reading, realigning, rules, self_test, switching
+part alarms, comparing, lockout, playing, reading, realigning, self_test, switching
+
+// The terms that the claims are written in, with a file for each subject. Most compare the driver
+// before one of its calls with the driver after it, and with what that call did to the hardware and
+// the journal. Some say again what the code works out, so that one slip can't change both.
+part rules/alarms, rules/comparing, rules/link_state, rules/lockout, rules/playing, rules/reading
+part rules/realigning, rules/self_test, rules/switching
 
 import ./backlog { Backlog, Ticks }
 import ./delay_memory { DelayMemory }

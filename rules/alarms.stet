@@ -1,0 +1,25 @@
+// The terms for claims about alarms, and the wait after a repair.
+
+part of trunks
+
+spec fn reflects_faults(driver: Driver, link: Link) -> Bool {
+  meter = driver.meters[Int(link)]
+  has_failed_test = driver.last_tests[Int(link)].verdict is :failed
+  if driver.streams[Int(link)].has_stopped() or has_failed_test or meter.is_severe {
+    driver.health(link) is :failed
+  } else {
+    not meter.is_degraded or driver.health(link) is not :healthy
+  }
+}
+
+// An alarm sets the whole wait, each frame without one takes one frame off it, and a link isn't
+// healthy until none is left.
+spec fn keeps_wait(before: Driver, after: Driver, link: Link) -> Bool {
+  left = after.monitors[Int(link)].wait_left
+  if any alarm: Alarm { after.has_alarm(link, alarm) } {
+    left == before.settings.restore_wait and after.health(link) is not :healthy
+  } else {
+    left == max(before.monitors[Int(link)].wait_left - 1, 0)
+      and (after.health(link) is :healthy) == (left == 0)
+  }
+}

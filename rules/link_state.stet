@@ -1,0 +1,29 @@
+// The terms for claims about a link's state.
+
+part of trunks
+
+// Whether a link is delivering in range, and has every frame from the one that's due to its newest.
+spec fn lacks_no_frame(driver: Driver, link: Link) -> Bool {
+  stream = driver.streams[Int(link)]
+  driver.phase is :playing
+    and not driver.is_under_test(link)
+    and not driver.has_alarm(link, :no_signal)
+    and not stream.is_quiet()
+    and (stream.position() is some(position)
+      and driver.memory.has_room_for(position)
+      and driver.memory.has_room_for(position +% u16(stream.ahead)))
+    and (stream.newest is some(newest)
+      and (newest == driver.memory.due -% 1 or driver.memory.has_all_until(link, newest)))
+}
+
+spec fn can_take_over(driver: Driver, link: Link) -> Bool {
+  driver.memory.has_due_frame(link) and lacks_no_frame(driver, link)
+}
+
+spec fn are_both_healthy(driver: Driver) -> Bool {
+  driver.health(:a) is :healthy and driver.health(:b) is :healthy
+}
+
+spec fn have_both_failed(driver: Driver) -> Bool {
+  driver.health(:a) is :failed and driver.health(:b) is :failed
+}

@@ -1,0 +1,59 @@
+// The terms for claims about switches.
+
+part of trunks
+
+spec fn has_recorded_switch() -> Bool {
+  any Journal.record(entry) returned _ { entry.event is :switched(_) }
+}
+
+// `active` changes exactly when the selector does, and each change is in the journal.
+spec fn follows_selector(before: Driver, after: Driver) -> Bool {
+  Selector.select.calls.size <= 1
+    and (after.active != before.active) == (Selector.select returned :latched)
+    and (after.active != before.active) == has_recorded_switch()
+    and every Journal.record(entry) returned _ {
+      if entry.event is :switched(switch) {
+        switch.to == after.active and switch.first_frame == before.memory.due
+      }
+    }
+}
+
+// Whether the selector refused its last switch, less than a second ago.
+spec fn is_refusal_recent(before: Driver, after: Driver) -> Bool {
+  after.is_selector_stuck and before.now - after.refused_at < hardware.frames_per_second
+}
+
+// Whether the calls are on a card that failed its last test, while the other link is delivering and
+// has no alarm but for a few errors or its delay.
+spec fn must_leave_card(driver: Driver) -> Bool {
+  other = driver.active.other()
+  driver.last_tests[Int(driver.active)].verdict is :failed
+    and driver.position(other) is not none
+    and every alarm: Alarm {
+      alarm is :errors | :out_of_range or not driver.has_alarm(other, alarm)
+    }
+}
+
+// A standby that's in range lacks the frame, or the selector refused it in this call. One that's
+// out of range hasn't yet run out of frames, or the selector refused it less than a second ago.
+spec fn cannot_leave_yet(before: Driver, after: Driver) -> Bool {
+  standby = before.active.other()
+  if after.is_out_of_range(standby) {
+    has_frame_in_time(before.memory, standby) or is_refusal_recent(before, after)
+  } else {
+    not has_frame_in_time(before.memory, standby) or Selector.select(standby) returned :stuck
+  }
+}
+
+// Whether a cause is true of the link that the calls left, when the driver moved them by itself.
+spec fn is_true_cause(cause: Cause, before: Driver, after: Driver) -> Bool {
+  match cause {
+    :alarm(alarm) => after.has_alarm(before.active, alarm)
+    :missing_frame => not before.memory.has_due_frame(before.active)
+      and after.health(before.active) is :healthy | :waiting
+    :not_yet_trusted => after.health(before.active) is :waiting
+    :operator => false
+    :locked_out => has_handed_back(before, after)
+    :audio_differs | :both_cards_passed => are_both_healthy(after) and search_wants(before, cause)
+  }
+}
