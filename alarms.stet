@@ -10,7 +10,7 @@ fn Driver.supervise(edit self, link: Link, status: CardStatus) {
   claim identical(@monitors[Int(link.other())], old @monitors[Int(link.other())])
   claim identical(@meters[Int(link.other())], old @meters[Int(link.other())])
   claim keeps_wait(old self, self, link)
-  claim not has_recorded_switch() and not has_realigned()
+  claim records_no_move()
 
   @count_errors(link, status)
   var faults: monitor.Faults = [false; Alarm.all.size]
@@ -44,7 +44,7 @@ fn Driver.has_fault(self, link: Link, alarm: Alarm, status: CardStatus) -> Bool 
 }
 
 fn Driver.record_changes(self, link: Link, before: Monitor) {
-  claim not has_recorded_switch() and not has_realigned()
+  claim records_no_move()
 
   for alarm in Alarm.all {
     is_raised = @has_alarm(link, alarm)

@@ -25,7 +25,7 @@ fn Driver.compare_copies(edit self) {
   claim (old self).has_mismatch() or not @has_mismatch() or (@is_suspect(:a) and @is_suspect(:b))
   claim return_of(self) == if @has_mismatch() { return_of(old self) } else { none }
   claim identical(@monitors, old @monitors)
-  claim not has_recorded_switch() and not has_realigned()
+  claim records_no_move()
 
   limit = @settings.mismatch_limit else return
   if @has_failed_test(:a) or @has_failed_test(:b) { return }

@@ -9,7 +9,7 @@ fn Driver.read_cards(edit self) -> [CardStatus; 2] {
   claim Cards.status(:a) called and Cards.status(:b) called and keeps_lost_signals(result)
   claim keeps_frames(old @memory, @memory) and stores_only_arrivals(old @memory, @memory)
   claim (@loopback is none) == (old @loopback is none)
-  claim not has_recorded_switch() and not has_realigned()
+  claim records_no_move()
 
   if @read_ahead is some(frame) { @follow_number(frame.link, frame.number) }
   var from_a = @collect_frames(:a), from_b = @collect_frames(:b)
@@ -45,7 +45,7 @@ fn Driver.collect_frames(edit self, link: Link, at_most: Ticks = hardware.queue_
   claim result <= at_most and Cards.receive(link.other()) never called
   claim keeps_frames(old @memory, @memory) and stores_only_arrivals(old @memory, @memory)
   claim (@loopback is none) == (old @loopback is none)
-  claim not has_recorded_switch() and not has_realigned()
+  claim records_no_move()
 
   var count = 0
   for _ in 0..at_most {
@@ -66,7 +66,7 @@ fn Driver.collect_frames(edit self, link: Link, at_most: Ticks = hardware.queue_
 }
 
 fn Driver.follow_number(edit self, link: Link, number: FrameNumber) {
-  claim not has_recorded_switch() and not has_realigned()
+  claim records_no_move()
 
   @streams[Int(link)].note_frame(number)
   if @streams[Int(link)].take_jump() is some(size) { @record(:numbers_went_back(link, size)) }

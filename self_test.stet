@@ -94,7 +94,7 @@ fn Driver.continue_testing(edit self) {
   claim follows_loopbacks(old self, self)
   claim not leaves_standby_untested(self, @now)
   claim return_of(self) == return_of(old self) and @has_mismatch() == (old self).has_mismatch()
-  claim not has_recorded_switch() and not has_realigned()
+  claim records_no_move()
   claim if @is_suspect(@standby()) and are_both_in_service(self) {
     not could_start_test(self, @now)
   }

@@ -181,7 +181,7 @@ pub fn Driver.service(edit self) -> Played uses hardware.Cards, hardware.Selecto
 
   // The frames that aren't due yet are kept, and so is each one that arrives and fits.
   claim if old @phase is not :searching and not has_realigned() {
-    keeps_later_frames(old @memory, @memory)
+    keeps_unplayed_frames(old @memory, @memory, due)
   }
 
   // The operators hear the samples that the selected link's card gave for that frame, or silence.

@@ -20,6 +20,13 @@ spec fn can_take_over(driver: Driver, link: Link) -> Bool {
   driver.memory.has_due_frame(link) and lacks_no_frame(driver, link)
 }
 
+// Whether a link has no alarm but for a few errors or its delay.
+spec fn has_only_minor_alarms(driver: Driver, link: Link) -> Bool {
+  every alarm: Alarm {
+    alarm is :errors | :out_of_range or not driver.has_alarm(link, alarm)
+  }
+}
+
 spec fn are_both_healthy(driver: Driver) -> Bool {
   driver.health(:a) is :healthy and driver.health(:b) is :healthy
 }

@@ -19,14 +19,14 @@ spec fn only_changes_lockout(before: Driver, after: Driver, link: Link) -> Bool 
 }
 
 // Whether the active link lacked the frame that was due, and the standby hadn't failed or both had.
-// Or else the calls were on a card that failed its last test, and the standby was fit to take them.
+// Or else the calls were on a card that failed its last test, and the standby had only minor
+// alarms.
 spec fn needs_standby(before: Driver, after: Driver) -> Bool {
   standby = before.active.other()
   may_stand_in = after.health(standby) is not :failed or have_both_failed(after)
   (not has_frame_in_time(before.memory, before.active) and may_stand_in)
-    or (after.last_tests[Int(before.active)].verdict is :failed and every alarm: Alarm {
-      alarm is :errors | :out_of_range or not after.has_alarm(standby, alarm)
-    })
+    or (after.last_tests[Int(before.active)].verdict is :failed
+      and has_only_minor_alarms(after, standby))
 }
 
 // Whether the calls are on a locked-out link, and the other is in service, working and aligned.

@@ -51,28 +51,16 @@ spec fn stores_only_arrivals(before: DelayMemory, after: DelayMemory) -> Bool {
   }
 }
 
-// No stored frame is dropped or changed, and each one that arrives and fits is stored.
-spec fn keeps_frames(before: DelayMemory, after: DelayMemory) -> Bool {
+// No stored frame is dropped or changed, and each one that arrives and fits is stored. That leaves
+// out the frame that has been played, if one has.
+spec fn keeps_unplayed_frames(
+  before: DelayMemory,
+  after: DelayMemory,
+  played: FrameNumber?,
+) -> Bool {
   keeps_stored = every link: Link {
     every number: FrameNumber {
-      before.get(link, number) is none or after.get(link, number) == before.get(link, number)
-    }
-  }
-
-  after.due == before.due
-    and keeps_stored
-    and every Cards.receive(link) returned arrival {
-      if arrival is some(:voice(frame)) and before.has_room_for(frame.number) {
-        after.get(link, frame.number) is not none
-      }
-    }
-}
-
-// Like `keeps_frames`, for a call that plays the frame that was due.
-spec fn keeps_later_frames(before: DelayMemory, after: DelayMemory) -> Bool {
-  keeps_stored = every link: Link {
-    every number: FrameNumber {
-      number == before.due
+      played == number
         or before.get(link, number) is none
         or after.get(link, number) == before.get(link, number)
     }
@@ -81,7 +69,12 @@ spec fn keeps_later_frames(before: DelayMemory, after: DelayMemory) -> Bool {
   keeps_stored
     and every Cards.receive(link) returned arrival {
       if arrival is some(:voice(frame)) and before.has_room_for(frame.number) {
-        frame.number == before.due or after.get(link, frame.number) is not none
+        played == frame.number or after.get(link, frame.number) is not none
       }
     }
+}
+
+// The same, for a call or a step that plays nothing.
+spec fn keeps_frames(before: DelayMemory, after: DelayMemory) -> Bool {
+  after.due == before.due and keeps_unplayed_frames(before, after, none)
 }

@@ -6,6 +6,11 @@ spec fn has_realigned() -> Bool {
   any Journal.record(entry) returned _ { entry.event is :realigned(_, _) }
 }
 
+// Whether the journal got neither a switch nor a realignment. `service`'s claims take those entries
+// as the sign that one was made, so they need this of each helper that writes other entries, unless
+// it's short enough for the prover to read.
+spec fn records_no_move() -> Bool { not has_recorded_switch() and not has_realigned() }
+
 // Whether each link has failed and lacks the frame that was due. The standby is let off only if the
 // selector has refused it in this very call.
 spec fn has_no_link_left(before: Driver, after: Driver) -> Bool {

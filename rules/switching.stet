@@ -24,14 +24,12 @@ spec fn is_refusal_recent(before: Driver, after: Driver) -> Bool {
 }
 
 // Whether the calls are on a card that failed its last test, while the other link is delivering and
-// has no alarm but for a few errors or its delay.
+// has only minor alarms.
 spec fn must_leave_card(driver: Driver) -> Bool {
   other = driver.active.other()
   driver.last_tests[Int(driver.active)].verdict is :failed
     and driver.position(other) is not none
-    and every alarm: Alarm {
-      alarm is :errors | :out_of_range or not driver.has_alarm(other, alarm)
-    }
+    and has_only_minor_alarms(driver, other)
 }
 
 // A standby that's in range lacks the frame, or the selector refused it in this call. One that's
