@@ -5,8 +5,7 @@ part of trunks
 // Collects both cards' frames and returns their registers, all as they were at one moment. A tick
 // between two reads would otherwise look like a gap on one link, or have an error counted twice.
 fn Driver.read_cards(edit self) -> [CardStatus; 2] {
-  claim has_emptied_queue(:a) and has_emptied_queue(:b)
-  claim Cards.status(:a) called and Cards.status(:b) called and keeps_lost_signals(result)
+  claim has_read_both_cards() and keeps_lost_signals(result)
   claim keeps_frames(old @memory, @memory) and stores_only_arrivals(old @memory, @memory)
   claim (@loopback is none) == (old @loopback is none)
   claim records_no_move()

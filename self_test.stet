@@ -90,14 +90,10 @@ fn Driver.start_test(edit self) {
 fn Driver.continue_testing(edit self) {
   proved require @loopback is none or may_test_standby(self)
 
-  claim if @is_under_test(@standby()) { may_test_standby(self) }
-  claim follows_loopbacks(old self, self)
-  claim not leaves_standby_untested(self, @now)
+  claim tests_when_it_should(self, @now)
+  claim follows_loopbacks(old self, self) and spaces_tests(old self, self)
   claim return_of(self) == return_of(old self) and @has_mismatch() == (old self).has_mismatch()
   claim records_no_move()
-  claim if @is_suspect(@standby()) and are_both_in_service(self) {
-    not could_start_test(self, @now)
-  }
 
   if @loopback is not none {
     @send_probe()

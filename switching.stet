@@ -64,6 +64,13 @@ pub fn Driver.request_switch(edit self, to: Link) fails Refusal
 fn Driver.reason_to_switch(self) -> Cause? {
   claim result is none or (@phase is :playing and @memory.has_due_frame(@standby()))
 
+  // A frame that only the standby has is always a reason, unless only the standby has failed.
+  claim if @phase is :playing
+      and not @memory.has_due_frame(@active)
+      and @memory.has_due_frame(@standby()) {
+    result is not none or (@health(@standby()) is :failed and @health(@active) is not :failed)
+  }
+
   // A search moves the calls just when the standby is healthy and the links are aligned, unless
   // there's another reason to.
   claim if result is some(cause) and cause is :audio_differs | :both_cards_passed {

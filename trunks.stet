@@ -136,129 +136,27 @@ pub fn Driver.start(settings: Settings = Settings {}) -> Driver
 pub fn Driver.service(edit self) -> Played uses hardware.Cards, hardware.Selector, journal.Journal {
   spec due = old @memory.due
 
-  // Both cards are read in every call, whichever has the calls and however they are.
-  claim has_emptied_queue(:a) and has_emptied_queue(:b)
-  claim Cards.status(:a) called and Cards.status(:b) called
+  // Both cards are read, their frames are kept, and what's wrong counts in this same frame.
+  claim has_read_both_cards() and keeps_frames_until_due(old self, self)
+  claim judges_both_links(old self, self)
 
   // The selector gets one frame, and only moves before it.
-  claim Selector.play.calls.size == 1
+  claim plays_what_was_delivered(old self, self, result)
   claim before Selector.select(_) { Selector.play never called }
 
-  // Frames are played in order, and a switch plays the very frame that was due.
-  claim if old @phase is :playing and not has_realigned() {
-    (result == :frame(due) or result == :lost(due))
-      and @memory.due == due +% 1
-      and @phase is :playing
+  // That frame is the next in order, and is only silence if none can be had.
+  claim plays_in_order(old self, self, result) and pauses_only_to_fill(old self, self, result)
+  claim result == :frame(due) or has_no_frame_to_play(old self, self)
+
+  // Aligned links play the frame that's due whatever happens, and so does any switch.
+  claim if (old self).is_aligned() or @active != old @active {
+    result == :frame(due) and not has_realigned()
   }
 
-  claim if @active != old @active { result == :frame(due) and not has_realigned() }
-
-  // While the links are aligned, that frame is played whatever happens to them or to the selector.
-  claim if (old self).is_aligned() { result == :frame(due) and not has_realigned() }
-
-  // A realignment is a last resort, or the way off a faulty card. The journal gives its true slip.
-  claim not has_realigned() or old @phase is :playing
-  claim if succeeds {
-    not has_realigned()
-      or has_no_link_left(old self, self)
-      or realigns_to_leave_card(old self, self)
-  }
-
-  claim records_true_slip(old self, self)
-
-  // A pause counts down to the frame that it was waiting for, and nothing else causes one.
-  claim (result is :nothing) == (old @phase is not :playing or has_realigned())
-  claim if has_realigned() {
-    any link: Link { @phase == :filling(@settings.max_skew + @ahead(link)) }
-  }
-
-  claim if old @phase is :filling(left) {
-    @phase == (if left == 0 { :playing } else { :filling(left - 1) })
-      and next_to_play(self) == next_to_play(old self)
-  }
-
-  claim if @phase is :searching { @position(:a) is none and @position(:b) is none }
-
-  // The frames that aren't due yet are kept, and so is each one that arrives and fits.
-  claim if old @phase is not :searching and not has_realigned() {
-    keeps_unplayed_frames(old @memory, @memory, due)
-  }
-
-  // The operators hear the samples that the selected link's card gave for that frame, or silence.
-  claim stores_only_arrivals(old @memory, @memory)
-  claim last Selector.play(a, b) returned _
-    and is_faithful(if @active is :a { a } else { b }, result, @active, old @memory)
-
-  // A working link's frame is never replaced by silence, unless the selector is stuck on the other.
-  claim every link: Link {
-    if old @phase is :playing and result != :frame(due) {
-      @health(link) is :failed
-        or not has_frame_in_time(old @memory, link)
-        or (link != @active and Selector.select returned :stuck)
-    }
-  }
-
-  // If both have failed, the frame is played from either, whatever is locked out.
-  claim every link: Link {
-    if old @phase is :playing and result != :frame(due) and have_both_failed(self) {
-      not has_frame_in_time(old @memory, link)
-        or (link != @active and Selector.select returned :stuck)
-        or (has_realigned() and must_leave_card(self))
-    }
-  }
-
-  // The calls only go to a failed link from another failed link.
-  claim if @health(@active) is :failed and @active != old @active {
-    @health(old @active) is :failed
-  }
-
-  // They don't stay on a card that failed its test, if the other link can take them.
-  claim if old @phase is :playing and @active == old @active and must_leave_card(self) {
-    has_realigned() or cannot_leave_yet(old self, self)
-  }
-
-  // A fault that the driver has found counts against its link in that same frame.
-  claim every Cards.status(link) returned status { status.has_signal or @health(link) is :failed }
-  claim reflects_faults(self, :a) and reflects_faults(self, :b)
-
-  // Until its wait is over, a link only takes calls from one that has failed, lacks the frame or is
-  // locked out.
-  claim every link: Link { keeps_wait(old self, self, link) }
-  claim @settings == old @settings
-  claim if @active != old @active and @health(@active) is not :healthy {
-    @health(old @active) is :failed
-      or not has_frame_in_time(old @memory, old @active)
-      or has_handed_back(old self, self)
-  }
-
-  // A test only starts or goes on while the calls can do without the standby, and not too often.
-  claim if @is_under_test(@standby()) { may_test_standby(self) }
-  claim spaces_tests(old self, self) and @now == old @now + 1
-
-  // Until the driver has its first verdict, the standby is tested as soon as that allows.
-  claim not leaves_standby_untested(self, old @now)
-
-  // So is a standby that a mismatch has made suspect, unless there's a lockout.
-  claim if @is_suspect(@standby()) and are_both_in_service(self) {
-    not could_start_test(self, old @now)
-  }
-
-  // A locked-out link isn't tested, and only gets the calls if they can't do without it.
-  claim @lockouts == old @lockouts
-  claim before Cards.start_loopback(link) { not (old self).is_locked_out(link) }
-  claim if @active != old @active and @is_locked_out(@active) { needs_standby(old self, self) }
-
-  // The two copies of a played frame are compared, and there's a mismatch just while enough differ.
-  claim last Selector.play(a, b) returned _
-    and counts_frame(old self, self, has_played_from_both(old @memory, result), a == b)
-
-  claim if mismatch_follows_count(old self) { mismatch_follows_count(self) }
-
-  // A search has its own last move to undo, and no other.
-  claim if @has_mismatch() { return_of(self) == old @active or not has_moved_for_search() }
-  claim return_of(self) is none
-    or return_of(self)
-      == if has_moved_for_search() { some(old @active) } else { return_of(old self) }
+  // The calls move when they have to and only where they may, and the journal says so truly.
+  claim switches_safely(old self, self) and leaves_faulty_card(old self, self)
+  claim follows_selector(old self, self) and records_true_cause(old self, self)
+  claim realigns_only_if_needed(old self, self) and records_true_slip(old self, self)
 
   // The calls and a loopback never meet.
   claim before Cards.start_loopback(link) {
@@ -273,63 +171,132 @@ pub fn Driver.service(edit self) -> Played uses hardware.Cards, hardware.Selecto
 
   claim before Cards.send_probe(link, _) { is_looped(old self, link) }
   claim before Cards.end_loopback(_) { Cards.start_loopback never called }
-  claim follows_selector(old self, self) and follows_loopbacks(old self, self)
+  claim follows_loopbacks(old self, self)
 
-  // A switch is recorded with its time and a true cause.
-  claim every Journal.record(entry) returned _ {
-    if entry.event is :switched(switch) {
-      entry.at == old @now and is_true_cause(switch.cause, old self, self)
-    }
-  }
+  // The standby is tested when it may and should be, but not too often or while it's locked out.
+  claim tests_when_it_should(self, old @now) and spaces_tests(old self, self)
+  claim before Cards.start_loopback(link) { not (old self).is_locked_out(link) }
+
+  // A played frame's copies are compared, and a search has its own last move to undo, and no other.
+  claim compares_played_frame(old self, self, result) and notes_own_move(old self, self)
+
+  // Time moves on by one frame, and what the operators have set stays as it is.
+  claim @now == old @now + 1 and @settings == old @settings and @lockouts == old @lockouts
+
+  // The claims on the journal have to hold as each entry is written, and not just after each step.
+  proof unfold Driver.choose_link
+
+  @assess_links()
+  @choose_link()
+  played = @play_frame()
+  @continue_testing()
+  @now += 1
+  played
+}
+
+// Finds out how each link is, and ends a test that has its verdict or that the calls can't afford.
+fn Driver.assess_links(edit self) {
+  // These are its share of `service`'s claims of the same names.
+  claim has_read_both_cards() and judges_both_links(old self, self)
+  claim follows_loopbacks(old self, self) and spaces_tests(old self, self)
+  claim records_no_move()
+
+  // For `keeps_frames_until_due`. No later step reads a card, so the memory also tells those
+  // steps just which links had the frame in time.
+  claim stores_only_arrivals(old @memory, @memory)
+  claim old @phase is :searching or keeps_frames(old @memory, @memory)
+  claim if @phase is :playing { has_frames_in_time(old @memory, @memory) }
+
+  // For `pauses_only_to_fill`.
+  claim if old @phase is :searching { @phase is not :playing } else { @phase == old @phase }
+  claim if @phase is :searching { @position(:a) is none and @position(:b) is none }
+
+  // For `compares_played_frame` and `notes_own_move`.
+  claim identical(@tally, old @tally) or has_failed_card(self)
+  claim if mismatch_follows_count(old self) { mismatch_follows_count(self) }
+  claim return_of(self) is none or return_of(self) == return_of(old self)
+
+  // For `records_true_cause`. A link whose test has just ended isn't aligned, so a search only acts
+  // on earlier verdicts.
+  claim identical(@mismatch, old @mismatch) or not @is_aligned()
+
+  // `choose_link` requires this.
+  claim is_assessed(self)
 
   statuses = @read_cards()
-  prove @phase == old @phase and @active == old @active and @memory.due == due
   if @phase is :searching { @search() }
   @judge_test()
   @supervise(:a, statuses[0])
   @supervise(:b, statuses[1])
   if @loopback is not none and not @can_go_on_testing() { @abandon_test() }
   @look_for_late_tick()
+}
 
-  // No card is read after this, so the memory has every frame that came in time.
-  prove keeps_frames(old @memory, @memory) or old @phase is :searching
-  prove stores_only_arrivals(old @memory, @memory)
-  prove not has_realigned() and not has_recorded_switch()
-  prove if @phase is :playing {
-    @memory.due == due
-      and @memory.has_due_frame(:a) == has_frame_in_time(old @memory, :a)
-      and @memory.has_due_frame(:b) == has_frame_in_time(old @memory, :b)
+// Switches or realigns, if either is called for. It never does both, since a switch always plays
+// the frame that it was made for.
+fn Driver.choose_link(edit self) {
+  proved require is_assessed(self)
+
+  // These are its share of `service`'s claims of the same names.
+  claim switches_safely(old self, self) and leaves_faulty_card(old self, self)
+  claim follows_selector(old self, self) and records_true_cause(old self, self)
+  claim realigns_only_if_needed(old self, self) and records_true_slip(old self, self)
+  claim notes_own_move(old self, self)
+
+  // For `plays_in_order` and `pauses_only_to_fill`, and the claim that a switch plays its frame.
+  claim if @active != old @active {
+    @phase is :playing and @memory.has_due_frame(@active) and not has_realigned()
   }
 
-  prove @loopback is none or not @has_failed_test(@active)
+  claim if has_realigned() {
+    is_empty(@memory)
+      and any link: Link { @phase == :filling(@settings.max_skew + 1 + @ahead(link)) }
+  } else {
+    identical(@memory, old @memory) and @phase == old @phase
+  }
+
+  // For `records_true_cause`, `compares_played_frame` and `tests_when_it_should`, in that order.
+  claim not has_switched_for_mismatch() or ((old self).is_aligned() and @has_mismatch())
+  claim @has_mismatch() == (old self).has_mismatch()
+  claim @loopback is none or (@active == old @active and test_may_go_on(self))
+
   first_link = @active
-
-  // A link whose test has just ended isn't aligned, so a search only acts on earlier verdicts.
-  prove identical(@mismatch, old @mismatch) or @streams[Int(@standby())].newest is none
   if @reason_to_switch() is some(cause) { @switch_links(cause) }
-  prove not has_moved_for_search() or return_of(self) == first_link
 
-  // If only the standby has the frame, a failed link has just been refused a switch.
+  // For `realigns_only_if_needed` and `has_no_frame_to_play`. If only the standby has the frame,
+  // the selector has refused it in this very call.
   prove if @has_run_dry() and @memory.has_due_frame(@standby()) {
     @active == old @active and Selector.select(@standby()) returned :stuck
   }
 
-  // A switch always plays the frame that it was made for.
   if @active == first_link { @realign_if_needed() }
-  prove @loopback is none or test_may_go_on(self)
-  prove not has_realigned() or old @phase is :playing
-  played = @play()
-  prove played is not :frame(_) or not has_realigned()
-  prove if played is :frame(_) {
-    @memory.has_due_frame(:a) == has_frame_in_time(old @memory, :a)
-      and @memory.has_due_frame(:b) == has_frame_in_time(old @memory, :b)
-  }
+}
 
+// Plays the frame that's due or silence, compares the links' copies of it, and moves on.
+fn Driver.play_frame(edit self) -> Played {
+  // These are its share of `service`'s claims of the same names.
+  claim plays_what_was_delivered(old self, self, result) and plays_in_order(old self, self, result)
+  claim compares_played_frame(old self, self, result)
+  claim records_no_move()
+
+  // For `keeps_frames_until_due`.
+  claim stores_only_arrivals(old @memory, @memory)
+  claim keeps_unplayed_frames(old @memory, @memory, old @memory.due)
+
+  // For `pauses_only_to_fill` and `has_no_frame_to_play`.
+  claim counts_pause_down(old self, self) and (result is :nothing) == (old @phase is not :playing)
+  claim (result is :frame(_)) == (old @phase is :playing and (old @memory).has_due_frame(@active))
+
+  // For the claims on why the calls moved, which are about the driver as `service` leaves it.
+  claim keeps_link_state(old self, self, :a) and keeps_link_state(old self, self, :b)
+  claim return_of(self) == if @has_mismatch() { return_of(old self) } else { none }
+
+  // `continue_testing` requires this.
+  claim if test_may_go_on(old self) { may_test_standby(self) }
+
+  played = @play()
   if played is :frame(_) { @compare_copies() }
-  prove @loopback is none or test_may_go_on(self)
   @end_frame()
-  @continue_testing()
-  @now += 1
   played
 }
 

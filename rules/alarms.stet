@@ -23,3 +23,22 @@ spec fn keeps_wait(before: Driver, after: Driver, link: Link) -> Bool {
       and (after.health(link) is :healthy) == (left == 0)
   }
 }
+
+// A fault that the driver has found counts against its link in that same frame, and starts its
+// wait.
+spec fn judges_both_links(before: Driver, after: Driver) -> Bool {
+  (every Cards.status(link) returned status { status.has_signal or after.health(link) is :failed })
+    and reflects_faults(after, :a)
+    and reflects_faults(after, :b)
+    and every link: Link { keeps_wait(before, after, link) }
+}
+
+// Whether the alarms are up to date, and any test that's still running may go on.
+spec fn is_assessed(driver: Driver) -> Bool {
+  (driver.loopback is none or test_may_go_on(driver))
+    and reflects_faults(driver, :a)
+    and reflects_faults(driver, :b)
+    and every link: Link {
+      if driver.is_out_of_range(link) { driver.has_alarm(link, :out_of_range) }
+    }
+}

@@ -34,6 +34,13 @@ spec fn mismatch_follows_count(driver: Driver) -> Bool {
     and (count == 0 or not has_failed_card(driver))
 }
 
+// The two copies of a played frame are compared, and there's a mismatch just while enough differ.
+spec fn compares_played_frame(before: Driver, after: Driver, played: Played) -> Bool {
+  (last Selector.play(a, b) returned _
+      and counts_frame(before, after, has_played_from_both(before.memory, played), a == b))
+    and (if mismatch_follows_count(before) { mismatch_follows_count(after) })
+}
+
 // Whether a search is waiting to move the calls for this cause.
 spec fn search_wants(driver: Driver, cause: Cause) -> Bool {
   standby = driver.active.other()
@@ -53,8 +60,25 @@ spec fn has_moved_for_search() -> Bool {
   }
 }
 
+// Whether a search has moved the calls, or taken them back.
+spec fn has_switched_for_mismatch() -> Bool {
+  any Journal.record(entry) returned _ {
+    entry.event is :switched(switch) and switch.cause is :audio_differs | :both_cards_passed
+  }
+}
+
 // Where a search will take the calls back to, if both cards pass.
 spec fn return_of(driver: Driver) -> Link? { (try driver.mismatch).return_to }
+
+// A search's move sets where the calls go back to, and nothing else does.
+spec fn notes_own_move(before: Driver, after: Driver) -> Bool {
+  (if after.has_mismatch() {
+    return_of(after) == before.active or not has_moved_for_search()
+  })
+    and (return_of(after) is none
+      or return_of(after)
+        == if has_moved_for_search() { some(before.active) } else { return_of(before) })
+}
 
 // A request neither starts nor ends a mismatch, and clears no card.
 spec fn keeps_search(before: Driver, after: Driver) -> Bool {

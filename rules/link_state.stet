@@ -34,3 +34,11 @@ spec fn are_both_healthy(driver: Driver) -> Bool {
 spec fn have_both_failed(driver: Driver) -> Bool {
   driver.health(:a) is :failed and driver.health(:b) is :failed
 }
+
+// Whether a link is delivering, and in range, just as it was.
+spec fn keeps_link_state(before: Driver, after: Driver, link: Link) -> Bool {
+  after.streams[Int(link)].has_stopped() == before.streams[Int(link)].has_stopped()
+    and (after.position(link) is none) == (before.position(link) is none)
+    and after.is_out_of_range(link) == before.is_out_of_range(link)
+    and after.ahead(link) == before.ahead(link)
+}

@@ -7,6 +7,13 @@ spec fn has_emptied_queue(link: Link) -> Bool {
   Cards.receive(link) returned none or Cards.receive(link).calls.size >= hardware.queue_size
 }
 
+spec fn has_read_both_cards() -> Bool {
+  has_emptied_queue(:a)
+    and has_emptied_queue(:b)
+    and Cards.status(:a) called
+    and Cards.status(:b) called
+}
+
 spec fn has_lost_signal(link: Link) -> Bool {
   any Cards.status(card) returned status { card == link and not status.has_signal }
 }
@@ -32,6 +39,13 @@ spec fn has_frame_in_time(before: DelayMemory, link: Link) -> Bool {
     or any Cards.receive(card) returned arrival {
       card == link and arrival is some(:voice(frame)) and frame.number == before.due
     }
+}
+
+// Whether the memory has each link's copy of the frame that was due, just if that came in time.
+spec fn has_frames_in_time(before: DelayMemory, after: DelayMemory) -> Bool {
+  after.due == before.due
+    and after.has_due_frame(:a) == has_frame_in_time(before, :a)
+    and after.has_due_frame(:b) == has_frame_in_time(before, :b)
 }
 
 spec fn is_empty(memory: DelayMemory) -> Bool {
@@ -77,4 +91,13 @@ spec fn keeps_unplayed_frames(
 // The same, for a call or a step that plays nothing.
 spec fn keeps_frames(before: DelayMemory, after: DelayMemory) -> Bool {
   after.due == before.due and keeps_unplayed_frames(before, after, none)
+}
+
+// No frame is made up. Once the driver has its timing, it keeps each one that isn't due yet, unless
+// it realigns.
+spec fn keeps_frames_until_due(before: Driver, after: Driver) -> Bool {
+  stores_only_arrivals(before.memory, after.memory)
+    and if before.phase is not :searching and not has_realigned() {
+      keeps_unplayed_frames(before.memory, after.memory, before.memory.due)
+    }
 }

@@ -31,6 +31,13 @@ spec fn realigns_to_leave_card(before: Driver, after: Driver) -> Bool {
     }
 }
 
+// A realignment is never made in a pause, and is a last resort or the way off a faulty card.
+spec fn realigns_only_if_needed(before: Driver, after: Driver) -> Bool {
+  not has_realigned()
+    or (before.phase is :playing
+      and (has_no_link_left(before, after) or realigns_to_leave_card(before, after)))
+}
+
 // A realignment is to a link that's delivering out of range, and its entry in the journal says how
 // far the numbers jump. A link whose frames fit the memory would give a slip of more than it's
 // ahead by, and no more than the memory's depth.

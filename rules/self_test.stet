@@ -60,3 +60,15 @@ spec fn leaves_standby_untested(driver: Driver, now: Int) -> Bool {
     and driver.last_tests[Int(driver.active)].verdict is none
     and could_start_test(driver, now)
 }
+
+// A test only starts or goes on while the calls can do without the standby. As soon as that allows,
+// the standby is tested if the driver has no verdict yet, or if it's suspect and there's no
+// lockout.
+spec fn tests_when_it_should(driver: Driver, now: Int) -> Bool {
+  standby = driver.active.other()
+  (if driver.is_under_test(standby) { may_test_standby(driver) })
+    and not leaves_standby_untested(driver, now)
+    and (if driver.is_suspect(standby) and are_both_in_service(driver) {
+      not could_start_test(driver, now)
+    })
+}

@@ -43,6 +43,29 @@ spec fn cannot_leave_yet(before: Driver, after: Driver) -> Bool {
   }
 }
 
+// The calls don't stay on a card that failed its test, if the other link can take them.
+spec fn leaves_faulty_card(before: Driver, after: Driver) -> Bool {
+  if before.phase is :playing and after.active == before.active and must_leave_card(after) {
+    has_realigned() or cannot_leave_yet(before, after)
+  }
+}
+
+// The calls only go to a failed link from another failed link. Until its wait is over, a link only
+// takes them from one that has failed, lacks the frame or is locked out. And a locked-out link only
+// gets them if they can't do without it.
+spec fn switches_safely(before: Driver, after: Driver) -> Bool {
+  from = before.active
+  to = after.active
+  if to != from {
+    (after.health(to) is not :failed or after.health(from) is :failed)
+      and (after.health(to) is :healthy
+        or after.health(from) is :failed
+        or not has_frame_in_time(before.memory, from)
+        or has_handed_back(before, after))
+      and (not after.is_locked_out(to) or needs_standby(before, after))
+  }
+}
+
 // Whether a cause is true of the link that the calls left, when the driver moved them by itself.
 spec fn is_true_cause(cause: Cause, before: Driver, after: Driver) -> Bool {
   match cause {
@@ -53,5 +76,14 @@ spec fn is_true_cause(cause: Cause, before: Driver, after: Driver) -> Bool {
     :operator => false
     :locked_out => has_handed_back(before, after)
     :audio_differs | :both_cards_passed => are_both_healthy(after) and search_wants(before, cause)
+  }
+}
+
+// A switch is recorded with its time and a true cause.
+spec fn records_true_cause(before: Driver, after: Driver) -> Bool {
+  every Journal.record(entry) returned _ {
+    if entry.event is :switched(switch) {
+      entry.at == before.now and is_true_cause(switch.cause, before, after)
+    }
   }
 }
