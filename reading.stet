@@ -10,7 +10,7 @@ fn Driver.read_cards(edit self) -> [CardStatus; 2] {
   claim (@loopback is none) == (old @loopback is none)
   claim records_no_move()
 
-  if @read_ahead is some(frame) { @follow_number(frame.link, frame.number) }
+  carried = @carry_late_tick_over()
   var from_a = @collect_frames(:a), from_b = @collect_frames(:b)
   var statuses = [Cards.status(:a), Cards.status(:b)]
 
@@ -28,7 +28,7 @@ fn Driver.read_cards(edit self) -> [CardStatus; 2] {
     statuses = [read_status_again(:a, statuses[0]), read_status_again(:b, statuses[1])]
   }
 
-  @note_ticks(from_a, from_b)
+  @note_ticks(from_a, from_b, carried)
   statuses
 }
 
@@ -38,7 +38,8 @@ fn read_status_again(link: Link, earlier: CardStatus) -> CardStatus {
   CardStatus { ..status, has_signal: earlier.has_signal and status.has_signal }
 }
 
-// Empties a card's queue, and returns how many of the far end's frames were in it.
+// Takes up to `at_most` frames and echoes from a card, which by default is all that its queue can
+// hold. Returns how many of them were the far end's frames.
 fn Driver.collect_frames(edit self, link: Link, at_most: Ticks = hardware.queue_size) -> Ticks {
   claim at_most < hardware.queue_size or has_emptied_queue(link)
   claim result <= at_most and Cards.receive(link.other()) never called
@@ -72,17 +73,11 @@ fn Driver.follow_number(edit self, link: Link, number: FrameNumber) {
 }
 
 // Works out how many ticks have passed since the last call, from the frames that each card had.
-fn Driver.note_ticks(edit self, from_a: Ticks, from_b: Ticks) {
-  read_ahead_from = @read_ahead.take()?.link
-  frames = match read_ahead_from {
-    none => max(from_a, from_b)
-    some(:a) => max(from_a + 1, from_b)
-    some(:b) => max(from_a, from_b + 1)
-  }
-
+fn Driver.note_ticks(edit self, from_a: Ticks, from_b: Ticks, carried: [Carryover; 2]) {
+  frames = max(from_a + carried[0].frames, from_b + carried[1].frames)
   ticks = @backlog.note_call(frames)
   for link in Link.all {
-    is_looped = @is_under_test(link) or read_ahead_from == link.other()
-    @streams[Int(link)].note_ticks(ticks, is_looped, is_in_doubt: frames == 0)
+    overlaps_loopback = @is_under_test(link) or carried[Int(link)].overlaps_loopback
+    @streams[Int(link)].note_ticks(ticks, overlaps_loopback, is_in_doubt: frames == 0)
   }
 }

@@ -137,16 +137,3 @@ fn Driver.end_loopback(edit self) {
   @test_ends[Int(link)] = @now
   @streams[Int(link)].note_gap()
 }
-
-// If the line ticked after the cards were read, a loopback that has just ended may have cost its
-// link those frames too. The next call couldn't tell that from a gap, so this asks the other card.
-fn Driver.look_for_late_tick(edit self) {
-  claim @loopback is none or not test_may_go_on(old self) or test_may_go_on(self)
-  claim keeps_frames(old @memory, @memory) and stores_only_arrivals(old @memory, @memory)
-
-  if @test_ends[Int(@standby())] != @now { return }
-  if Cards.receive(@active) is some(:voice(frame)) {
-    @memory.put(@active, frame)
-    @read_ahead = ReadAhead { link: @active, number: frame.number }
-  }
-}

@@ -106,11 +106,11 @@ pub fn Stream.note_gap(edit self) {
 }
 
 // Takes the time over which the frames that were just noted had to arrive. A link in loopback can't
-// deliver, so its quiet isn't held against it.
+// deliver, so its quiet isn't held against it if that time may overlap one.
 pub fn Stream.note_ticks(
   edit self,
   ticks: Ticks,
-  is_looped: Bool = false,
+  overlaps_loopback: Bool = false,
   is_in_doubt: Bool = false,
 ) {
   was_hidden = is_in_doubt and 0 < ticks <= @hidden_ticks
@@ -118,7 +118,7 @@ pub fn Stream.note_ticks(
     frames: @arrivals,
     has_sequence: @delivered is not none,
     skipped: @skipped,
-    empty_ticks: if is_looped or was_hidden { 0 } else { max(ticks - @arrivals, 0) },
+    empty_ticks: if overlaps_loopback or was_hidden { 0 } else { max(ticks - @arrivals, 0) },
     is_in_doubt,
   }
 
@@ -126,12 +126,12 @@ pub fn Stream.note_ticks(
   if @delivered.take() is some(last) {
     quiet = @ticks_since(last, ticks)
     @clock = last +% u16.wrap(quiet)
-    @quiet_for = if is_looped { 0 } else { quiet }
+    @quiet_for = if overlaps_loopback { 0 } else { quiet }
   } else if was_hidden {
     // It isn't held against the link, but nor is the link known to be delivering.
     @hidden_ticks -= ticks
     @quiet_for = max(@quiet_for, 1)
-  } else if not is_looped and not @has_stopped() {
+  } else if not overlaps_loopback and not @has_stopped() {
     @quiet_for += ticks
   }
 

@@ -5,7 +5,7 @@
 
 pub module
 
-part alarms, comparing, lockout, playing, reading, realigning, self_test, switching
+part alarms, comparing, late_tick, lockout, playing, reading, realigning, self_test, switching
 
 // The terms that the claims are written in, with a file for each subject. Most compare the driver
 // before one of its calls with the driver after it, and with what that call did to the hardware and
@@ -78,10 +78,6 @@ pub Refusal is Shown {
   fn text(self) -> Text { @label }
 }
 
-// A frame that was read ahead from the active link, just after the standby's loopback had ended.
-// It's in the delay memory already, but its tick is left to the next call.
-data ReadAhead { link: Link, number: FrameNumber }
-
 data LastTest { at: Size = 0, verdict: Verdict? = none }
 
 // It can't be copied, since a copy would go on believing in a selector that has since moved.
@@ -101,7 +97,7 @@ pub unique type Driver {
   loopback: Loopback? = none,          // A test is always of the standby.
   last_tests: [LastTest; 2] = [LastTest {}; 2],
   test_ends: [Size?; 2] = [none; 2],  // When each link last left loopback, with a verdict or not.
-  read_ahead: ReadAhead? = none,
+  late_tick: LateTick? = none,
   tally: Tally = Tally(),
   mismatch: Mismatch? = none,
   lockouts: [Bool; 2] = [false; 2],
@@ -225,11 +221,12 @@ fn Driver.assess_links(edit self) {
 
   statuses = @read_cards()
   if @phase is :searching { @search() }
+  was_testing = @loopback is not none
   @judge_test()
   @supervise(:a, statuses[0])
   @supervise(:b, statuses[1])
   if @loopback is not none and not @can_go_on_testing() { @abandon_test() }
-  @look_for_late_tick()
+  if was_testing and @loopback is none { @look_for_late_tick() }
 }
 
 // Switches or realigns, if either is called for. It never does both, since a switch always plays
