@@ -21,7 +21,7 @@ fn Driver.supervise(edit self, link: Link, status: CardStatus) {
 
   before = @monitors[Int(link)]
   @monitors[Int(link)].update(faults, @settings.restore_wait)
-  if not @is_fit(link) { @last_unfit[Int(link)] = @now }
+  if @has_major_alarm(link) { @last_major_alarm[Int(link)] = @now }
   @record_changes(link, before)
 }
 

@@ -2,16 +2,20 @@
 
 part of trunks
 
-type Phase = searching | filling(Size) | playing
+type Phase =
+  | awaiting_frames  // Neither link has delivered yet, so there's no timing.
+  | filling(Size)    // A pause while the delay memory fills, for this many frames and one more.
+  | playing
 
-fn Driver.search(edit self) {
+// A new driver follows the first link to deliver, or the active one if both do.
+fn Driver.take_first_timing(edit self) {
   link = if @position(@active) is none { @standby() } else { @active }
-  if @position(link) is some(position) { @lock_to(position, @ahead(link)) }
+  if @position(link) is some(position) { @take_timing(position, @ahead(link)) }
 }
 
 // Takes the timing from a link's position, and starts afresh with the next frame to arrive. The
 // pause also has to cover those that the link is ahead by, since they've been read already.
-fn Driver.lock_to(edit self, position: FrameNumber, ahead: stream.Ahead) {
+fn Driver.take_timing(edit self, position: FrameNumber, ahead: stream.Ahead) {
   wait = @settings.max_skew + 1
   @memory = DelayMemory(position -% u16(wait))
   @phase = :filling(wait + ahead)

@@ -8,9 +8,6 @@ part of trunks
 // find out whether it's still stuck. That pauses the audio, and isn't done more often than this.
 const selector_retry_interval = hardware.frames_per_second
 
-// A link that keeps dropping out looks sound between its gaps, so it has to stay so for this long.
-const clean_time = hardware.frames_per_second
-
 fn Driver.realign_if_needed(edit self) {
   proved require every link: Link {
     if @is_out_of_range(link) { @has_alarm(link, :out_of_range) }
@@ -29,7 +26,7 @@ fn Driver.realign_if_needed(edit self) {
 
   if @link_to_realign_to() is some(link) and @position(link) is some(position) {
     @record(:realigned(link, @memory.lead_of(position +% u16(@ahead(link) + 1))))
-    @lock_to(position, @ahead(link))
+    @take_timing(position, @ahead(link))
   }
 }
 
@@ -48,15 +45,17 @@ fn Driver.link_to_realign_to(self) -> Link? {
 
 // It has to have run out of frames too, or the audio could slip while the links are aligned.
 fn Driver.is_standby_beyond_reach(self) -> Bool {
-  @phase is :playing and @is_out_of_range(@standby()) and @is_spent(@standby())
+  @phase is :playing and @is_out_of_range(@standby()) and @has_failed_and_run_out(@standby())
 }
 
 // Whether each link that can have the calls has failed, and lacks the frame that's due.
 fn Driver.has_run_dry(self) -> Bool {
-  @phase is :playing and @is_spent(@active) and (@was_just_refused() or @is_spent(@standby()))
+  @phase is :playing
+    and @has_failed_and_run_out(@active)
+    and (@was_just_refused() or @has_failed_and_run_out(@standby()))
 }
 
-// Whether the selector has refused to leave a spent link in this frame. That's only tried when the
+// Whether the selector has refused to leave a failed link in this frame. That's only tried when the
 // standby has the frame, and otherwise its last refusal may be long past.
 fn Driver.was_just_refused(self) -> Bool {
   @is_selector_stuck and @memory.has_due_frame(@standby())
@@ -66,27 +65,34 @@ fn Driver.was_refused_lately(self) -> Bool {
   @is_selector_stuck and @now - @refused_at < selector_retry_interval
 }
 
-fn Driver.is_spent(self, link: Link) -> Bool {
-  not @memory.has_due_frame(link) and @health(link) is :failed
-}
-
-// A link that's in step is only given up for a cleaner one. Otherwise two bad links would take
-// turns, and the audio would slip each time.
+// Whether to take the timing from this link, once the driver has run dry.
 fn Driver.should_realign_to(self, link: Link) -> Bool {
-  rival = link.other()
+  // A realignment only helps a link that's delivering out of range.
   if not @is_out_of_range(link) or @has_alarm(link, :no_signal) { return false }
-  if not @is_in_step(rival) { return true }
+
+  // If the other link isn't delivering in range either, there's nothing to lose.
+  if not @is_delivering_in_range(link.other()) { return true }
+
+  // While the selector refuses to move, only the link that it's on can be heard.
   if @was_just_refused() { return link == @active }
+
+  // It costs a pause to find out whether the selector is still stuck.
   if link != @active and @was_refused_lately() { return false }
-  if @has_alarm(rival, :failed_test) { return not @damages_audio(link) }
-  (@has_alarm(rival, :severe_errors) or @has_alarm(rival, :no_frames)) and @is_clean(link)
+
+  @is_worth_a_slip(link)
 }
 
-fn Driver.damages_audio(self, link: Link) -> Bool {
-  @has_alarm(link, :severe_errors) or @has_alarm(link, :failed_test)
-}
+// Whether a link that's out of range is better than its rival, which has failed but still delivers.
+// It has to be clearly so, or two bad links would take turns, and the audio would slip each time.
+fn Driver.is_worth_a_slip(self, link: Link) -> Bool {
+  rival = link.other()
 
-fn Driver.is_clean(self, link: Link) -> Bool {
-  last = @last_unfit[Int(link)] else return true
-  @now - last >= clean_time
+  // A faulty card may garble every frame, so even a link that has been dropping out is better.
+  if @has_alarm(rival, :failed_test) {
+    return not @has_alarm(link, :severe_errors) and not @has_alarm(link, :failed_test)
+  }
+
+  // A rival with severe errors, or that keeps going mute, is only given up for a clean link.
+  (@has_alarm(rival, :severe_errors) or @has_alarm(rival, :no_frames))
+    and not @had_major_alarm_lately(link)
 }

@@ -50,10 +50,10 @@ fn Driver.can_spare_standby(self) -> Bool {
     :failed => false
   }
 
-  is_well_enough and @is_up_to_date(@active)
+  is_well_enough and @has_missed_no_frame(@active)
 }
 
-// The active link still has to be up to date once the frame that's due has been played.
+// The active link still mustn't have missed a frame once the one that's due has been played.
 fn Driver.can_go_on_testing(self) -> Bool {
   claim result == test_may_go_on(self)
 

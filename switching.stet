@@ -56,7 +56,7 @@ pub fn Driver.request_switch(edit self, to: Link) fails Refusal
   }
 
   if @is_under_test(to) { fail :under_test }
-  if not @is_unbroken(to) { fail :not_aligned }
+  if not @is_ready_for_calls(to) { fail :not_aligned }
   @switch_links(:operator)
   if @is_selector_stuck { fail :selector_stuck }
 }
@@ -110,17 +110,14 @@ fn Driver.reason_to_switch(self) -> Cause? {
 fn Driver.should_move_early(self) -> Bool {
   if @should_leave_card() { return not @is_out_of_range(@standby()) }
   is_better(@health(@standby()), @health(@active))
-    and @is_in_step(@active)
-    and @is_unbroken(@standby())
+    and @is_delivering_in_range(@active)
+    and @is_ready_for_calls(@standby())
 }
 
-// Whether the calls are on a card that failed its test, and the standby is fit to take them. The
+// Whether the calls are on a card that failed its test, and the standby has no major alarm. The
 // card may garble every frame, which is worse than a slip or a few errors.
-fn Driver.should_leave_card(self) -> Bool { @has_failed_test(@active) and @is_fit(@standby()) }
-
-// Whether a link has no alarm but for a few errors, or for a delay that a realignment would mend.
-fn Driver.is_fit(self, link: Link) -> Bool {
-  Alarm.all.all(alarm => alarm is :errors | :out_of_range or not @has_alarm(link, alarm))
+fn Driver.should_leave_card(self) -> Bool {
+  @has_failed_test(@active) and not @has_major_alarm(@standby())
 }
 
 table is_better(standby: Health, active: Health) -> Bool {

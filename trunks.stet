@@ -5,7 +5,8 @@
 
 pub module
 
-part alarms, comparing, late_tick, lockout, playing, reading, realigning, self_test, switching
+part alarms, comparing, late_tick, link_state, lockout, playing, reading, realigning
+part self_test, switching
 
 // The terms that the claims are written in, with a file for each subject. Most compare the driver
 // before one of its calls with the driver after it, and with what that call did to the hardware and
@@ -86,15 +87,15 @@ pub unique type Driver {
   pub readonly active: Link,  // The link that carries the calls. The other is the standby.
   pub readonly is_selector_stuck: Bool = false,  // Whether it refused the last switch.
   refused_at: Size = 0,
-  phase: Phase = :searching,
+  phase: Phase = :awaiting_frames,
   memory: DelayMemory = DelayMemory(0),
   streams: [Stream; 2] = [Stream(), Stream()],
   backlog: Backlog = Backlog(),
   gaps: [GapCounter; 2] = [GapCounter(), GapCounter()],
   meters: [ErrorMeter; 2],
   monitors: [Monitor; 2] = [Monitor(), Monitor()],
-  last_unfit: [Size?; 2] = [none; 2],  // When each link last had an alarm that made it unfit.
-  loopback: Loopback? = none,          // A test is always of the standby.
+  last_major_alarm: [Size?; 2] = [none; 2],  // When each link last had one.
+  loopback: Loopback? = none,                // A test is always of the standby.
   last_tests: [LastTest; 2] = [LastTest {}; 2],
   test_ends: [Size?; 2] = [none; 2],  // When each link last left loopback, with a verdict or not.
   late_tick: LateTick? = none,
@@ -112,7 +113,7 @@ pub fn Driver.start(settings: Settings = Settings {}) -> Driver
   claim every link: Link { not result.is_under_test(link) }
   claim Cards.start_loopback never called and Cards.send_probe never called
   claim Selector.select never called and Selector.play never called
-  claim result.settings == settings and result.phase is :searching and is_empty(result.memory)
+  claim result.settings == settings and result.phase is :awaiting_frames and is_empty(result.memory)
   claim not result.has_mismatch() and result.tally.differed == 0 and mismatch_follows_count(result)
   claim are_both_in_service(result)
 
@@ -200,12 +201,12 @@ fn Driver.assess_links(edit self) {
   // For `keeps_frames_until_due`. No later step reads a card, so the memory also tells those
   // steps just which links had the frame in time.
   claim stores_only_arrivals(old @memory, @memory)
-  claim old @phase is :searching or keeps_frames(old @memory, @memory)
+  claim old @phase is :awaiting_frames or keeps_frames(old @memory, @memory)
   claim if @phase is :playing { has_frames_in_time(old @memory, @memory) }
 
   // For `pauses_only_to_fill`.
-  claim if old @phase is :searching { @phase is not :playing } else { @phase == old @phase }
-  claim if @phase is :searching { @position(:a) is none and @position(:b) is none }
+  claim if old @phase is :awaiting_frames { @phase is not :playing } else { @phase == old @phase }
+  claim if @phase is :awaiting_frames { @position(:a) is none and @position(:b) is none }
 
   // For `compares_played_frame` and `notes_own_move`.
   claim identical(@tally, old @tally) or has_failed_card(self)
@@ -220,7 +221,7 @@ fn Driver.assess_links(edit self) {
   claim is_assessed(self)
 
   statuses = @read_cards()
-  if @phase is :searching { @search() }
+  if @phase is :awaiting_frames { @take_first_timing() }
   was_testing = @loopback is not none
   @judge_test()
   @supervise(:a, statuses[0])
@@ -308,7 +309,7 @@ pub fn Driver.is_aligned(self) -> Bool {
     @phase is :playing and @memory.has_due_frame(:a) and @memory.has_due_frame(:b)
   }
 
-  @is_unbroken(:a) and @is_unbroken(:b)
+  @is_ready_for_calls(:a) and @is_ready_for_calls(:b)
 }
 
 pub fn Driver.standby(self) -> Link { @active.other() }
@@ -318,34 +319,3 @@ pub fn Driver.health(self, link: Link) -> Health { @monitors[Int(link)].health()
 pub fn Driver.has_alarm(self, link: Link, alarm: Alarm) -> Bool { @monitors[Int(link)].has(alarm) }
 
 fn Driver.record(self, event: Event) { Journal.record(Entry { at: @now, event }) }
-
-fn Driver.position(self, link: Link) -> FrameNumber? { @streams[Int(link)].position() }
-
-fn Driver.ahead(self, link: Link) -> stream.Ahead { @streams[Int(link)].ahead }
-
-// Whether a link is delivering frames that fit in the delay memory.
-fn Driver.is_in_step(self, link: Link) -> Bool {
-  not @has_alarm(link, :no_signal) and @position(link) is not none and not @is_out_of_range(link)
-}
-
-fn Driver.is_unbroken(self, link: Link) -> Bool {
-  @memory.has_due_frame(link) and @is_up_to_date(link)
-}
-
-// Whether a link has missed no frame that's still to be played. It may have none stored, if each
-// arrives just as it's due.
-fn Driver.is_up_to_date(self, link: Link) -> Bool {
-  @phase is :playing
-    and not @is_under_test(link)
-    and @is_in_step(link)
-    and not @streams[Int(link)].is_quiet()
-    and @streams[Int(link)].newest is some(newest)
-    and (newest +% 1 == @memory.due or @memory.has_all_until(link, newest))
-}
-
-// Whether a link is delivering frames too early or too late for the delay memory. A late call finds
-// several at once, and the first and the last both have to fit.
-fn Driver.is_out_of_range(self, link: Link) -> Bool {
-  first = @position(link) else return false
-  not @memory.has_room_for(first) or not @memory.has_room_for(first +% u16(@ahead(link)))
-}

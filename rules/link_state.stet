@@ -16,6 +16,7 @@ spec fn lacks_no_frame(driver: Driver, link: Link) -> Bool {
       and (newest == driver.memory.due -% 1 or driver.memory.has_all_until(link, newest)))
 }
 
+// Whether it also has the frame that's due, so that a switch to it couldn't be heard.
 spec fn can_take_over(driver: Driver, link: Link) -> Bool {
   driver.memory.has_due_frame(link) and lacks_no_frame(driver, link)
 }

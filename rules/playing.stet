@@ -5,7 +5,7 @@ part of trunks
 // The number of the frame that the operators will hear next, after any pause.
 spec fn next_to_play(driver: Driver) -> FrameNumber? {
   match driver.phase {
-    :searching => none
+    :awaiting_frames => none
     :filling(left) => driver.memory.due +% u16.wrap(left) +% 1
     :playing => driver.memory.due
   }
@@ -58,7 +58,9 @@ spec fn pauses_only_to_fill(before: Driver, after: Driver, played: Played) -> Bo
       }
     })
     and (before.phase is not :filling(_) or counts_pause_down(before, after))
-    and (if after.phase is :searching { after.position(:a) is none and after.position(:b) is none })
+    and (if after.phase is :awaiting_frames {
+      after.position(:a) is none and after.position(:b) is none
+    })
 }
 
 // A link needn't be played if it lacks the frame, or the selector is stuck on the other. Nor need

@@ -97,7 +97,7 @@ spec fn keeps_frames(before: DelayMemory, after: DelayMemory) -> Bool {
 // it realigns.
 spec fn keeps_frames_until_due(before: Driver, after: Driver) -> Bool {
   stores_only_arrivals(before.memory, after.memory)
-    and if before.phase is not :searching and not has_realigned() {
+    and if before.phase is not :awaiting_frames and not has_realigned() {
       keeps_unplayed_frames(before.memory, after.memory, before.memory.due)
     }
 }
