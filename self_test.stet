@@ -10,6 +10,14 @@ const retest_interval = hardware.frames_per_second
 // memory and be aligned again.
 const rest_time = 300
 
+// What the driver remembers of one link's tests. An abandoned test starts the link's rest like any
+// other, but has no verdict, so it doesn't put off the next one that's due.
+data PastTests {
+  ended_at: Size? = none,   // When the link last left loopback.
+  judged_at: Size? = none,  // When it last did so with a verdict.
+  verdict: Verdict? = none,
+}
+
 // Starts a loopback test of a link at an operator's request. The verdict goes in the journal. Call
 // it between calls of `service`.
 pub fn Driver.request_test(edit self, link: Link) fails Refusal
@@ -40,7 +48,7 @@ pub fn Driver.request_test(edit self, link: Link) fails Refusal
 
 pub fn Driver.is_under_test(self, link: Link) -> Bool { @loopback is not none and link != @active }
 
-fn Driver.has_failed_test(self, link: Link) -> Bool { @last_tests[Int(link)].verdict is :failed }
+fn Driver.has_failed_test(self, link: Link) -> Bool { @past_tests[Int(link)].verdict is :failed }
 
 // A failed standby is no backup anyway, so testing it asks less of the active link.
 fn Driver.can_spare_standby(self) -> Bool {
@@ -63,19 +71,20 @@ fn Driver.can_go_on_testing(self) -> Bool {
 }
 
 fn Driver.is_resting(self, link: Link) -> Bool {
-  @test_ends[Int(link)] is some(end) and @now - end < rest_time
+  @past_tests[Int(link)].ended_at is some(end) and @now - end < rest_time
 }
 
 fn Driver.is_test_due(self) -> Bool {
   if @is_locked_out(@standby()) { return false }
   if @is_suspect(@standby()) and not @has_lockout() { return true }
-  last = @last_tests[Int(@standby())]
-  if last.verdict is :failed { return @now - last.at >= retest_interval }
+  past = @past_tests[Int(@standby())]
+  waited = @now - (past.judged_at else 0)  // With no verdict, it's from the driver's start.
+  if past.verdict is :failed { return waited >= retest_interval }
   interval = @settings.test_interval else return false
 
   // A new driver doesn't know what an earlier one found.
-  is_first = last.verdict is none and @last_tests[Int(@active)].verdict is none
-  is_first or @now - last.at >= interval
+  is_first = past.verdict is none and @past_tests[Int(@active)].verdict is none
+  is_first or waited >= interval
 }
 
 fn Driver.start_test(edit self) {
@@ -120,7 +129,8 @@ fn Driver.judge_test(edit self) {
   verdict = @loopback?.verdict() else return
   link = @standby()
   @end_loopback()
-  @last_tests[Int(link)] = LastTest { at: @now, verdict }
+  @past_tests[Int(link)].judged_at = @now
+  @past_tests[Int(link)].verdict = verdict
   @record(if verdict is :passed { :test_passed(link) } else { :test_failed(link) })
   if verdict is :failed { @forget_differences() } else { @clear_suspect(link) }
 }
@@ -134,6 +144,6 @@ fn Driver.end_loopback(edit self) {
   link = @standby()
   Cards.end_loopback(link)
   @loopback = none
-  @test_ends[Int(link)] = @now
+  @past_tests[Int(link)].ended_at = @now
   @streams[Int(link)].note_gap()
 }

@@ -79,8 +79,6 @@ pub Refusal is Shown {
   fn text(self) -> Text { @label }
 }
 
-data LastTest { at: Size = 0, verdict: Verdict? = none }
-
 // It can't be copied, since a copy would go on believing in a selector that has since moved.
 pub unique type Driver {
   settings: Settings,
@@ -96,8 +94,7 @@ pub unique type Driver {
   monitors: [Monitor; 2] = [Monitor(), Monitor()],
   last_major_alarm: [Size?; 2] = [none; 2],  // When each link last had one.
   loopback: Loopback? = none,                // A test is always of the standby.
-  last_tests: [LastTest; 2] = [LastTest {}; 2],
-  test_ends: [Size?; 2] = [none; 2],  // When each link last left loopback, with a verdict or not.
+  past_tests: [PastTests; 2] = [PastTests {}; 2],
   late_tick: LateTick? = none,
   tally: Tally = Tally(),
   mismatch: Mismatch? = none,

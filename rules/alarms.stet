@@ -4,7 +4,7 @@ part of trunks
 
 spec fn reflects_faults(driver: Driver, link: Link) -> Bool {
   meter = driver.meters[Int(link)]
-  has_failed_test = driver.last_tests[Int(link)].verdict is :failed
+  has_failed_test = driver.past_tests[Int(link)].verdict is :failed
   if driver.streams[Int(link)].has_stopped() or has_failed_test or meter.is_severe {
     driver.health(link) is :failed
   } else {

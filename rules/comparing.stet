@@ -3,7 +3,7 @@
 part of trunks
 
 spec fn has_failed_card(driver: Driver) -> Bool {
-  driver.last_tests[0].verdict is :failed or driver.last_tests[1].verdict is :failed
+  driver.past_tests[0].verdict is :failed or driver.past_tests[1].verdict is :failed
 }
 
 spec fn has_played_from_both(before: DelayMemory, played: Played) -> Bool {
@@ -83,7 +83,7 @@ spec fn notes_own_move(before: Driver, after: Driver) -> Bool {
 // A request neither starts nor ends a mismatch, and clears no card.
 spec fn keeps_search(before: Driver, after: Driver) -> Bool {
   identical(after.tally, before.tally)
-    and after.last_tests == before.last_tests
+    and after.past_tests == before.past_tests
     and after.has_mismatch() == before.has_mismatch()
     and every link: Link { after.is_suspect(link) == before.is_suspect(link) }
 }

@@ -25,7 +25,7 @@ spec fn needs_standby(before: Driver, after: Driver) -> Bool {
   standby = before.active.other()
   may_stand_in = after.health(standby) is not :failed or have_both_failed(after)
   (not has_frame_in_time(before.memory, before.active) and may_stand_in)
-    or (after.last_tests[Int(before.active)].verdict is :failed
+    or (after.past_tests[Int(before.active)].verdict is :failed
       and has_only_minor_alarms(after, standby))
 }
 

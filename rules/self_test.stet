@@ -29,17 +29,17 @@ spec fn test_may_go_on(driver: Driver) -> Bool {
 }
 
 spec fn is_too_soon(driver: Driver, link: Link, now: Int) -> Bool {
-  driver.test_ends[Int(link)] is some(end) and now < end + 300
+  driver.past_tests[Int(link)].ended_at is some(end) and now < end + 300
 }
 
 // The end of each loopback is noted, and the link's next one doesn't start too soon after it.
 spec fn spaces_tests(before: Driver, after: Driver) -> Bool {
   every link: Link {
-    after.test_ends[Int(link)]
+    after.past_tests[Int(link)].ended_at
         == (if Cards.end_loopback(link) called {
           some(before.now)
         } else {
-          before.test_ends[Int(link)]
+          before.past_tests[Int(link)].ended_at
         })
       and (Cards.start_loopback(link) never called or not is_too_soon(after, link, before.now))
   }
@@ -56,8 +56,8 @@ spec fn leaves_standby_untested(driver: Driver, now: Int) -> Bool {
   standby = driver.active.other()
   driver.settings.test_interval is not none
     and not driver.is_locked_out(standby)
-    and driver.last_tests[Int(standby)].verdict is none
-    and driver.last_tests[Int(driver.active)].verdict is none
+    and driver.past_tests[Int(standby)].verdict is none
+    and driver.past_tests[Int(driver.active)].verdict is none
     and could_start_test(driver, now)
 }
 

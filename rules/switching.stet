@@ -27,7 +27,7 @@ spec fn is_refusal_recent(before: Driver, after: Driver) -> Bool {
 // has only minor alarms.
 spec fn must_leave_card(driver: Driver) -> Bool {
   other = driver.active.other()
-  driver.last_tests[Int(driver.active)].verdict is :failed
+  driver.past_tests[Int(driver.active)].verdict is :failed
     and driver.position(other) is not none
     and has_only_minor_alarms(driver, other)
 }
