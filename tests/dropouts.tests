@@ -11,12 +11,6 @@ import ./ticker { CardUse }
 // Any error at all raises an alarm.
 const strict = Settings { error_limits: ErrorLimits { degraded: 1 } }
 
-fn settled_rig(settings: Settings = Settings {}) -> Rig {
-  var rig = Rig(8, 48, settings)
-  rig.run(600)
-  rig
-}
-
 fn interrupt(edit rig: Rig, link: Link, cable: Cable, ticks: Int) {
   rig.simulator.route(link).cable = cable
   rig.run(ticks)
@@ -30,7 +24,7 @@ fn alarms_on(rig: Rig, link: Link) -> List<Alarm> {
 }
 
 test "a link that's mute for 12 ticks in every 16 is degraded, and then fails" {
-  var rig = settled_rig()
+  var rig = Rig.settled()
   for round in 1..=1200 / 16 {
     interrupt(edit rig, :b, :mute, 12)
     rig.run(4)
@@ -43,7 +37,7 @@ test "a link that's mute for 12 ticks in every 16 is degraded, and then fails" {
 }
 
 fn alarms_after(cable: Cable, ticks: Int) -> List<Alarm> {
-  var rig = settled_rig()
+  var rig = Rig.settled()
   interrupt(edit rig, :b, cable, ticks)
   rig.run(9000)
   alarms_on(rig, :b)
@@ -61,7 +55,7 @@ test alarms_after {
 }
 
 test "gaps count while the other link is down too" {
-  var rig = settled_rig()
+  var rig = Rig.settled()
   rig.simulator.route(:b).cable = :cut
   ticks = each(7, 8)
   interrupt(edit rig, :a, :mute, ticks)
@@ -70,7 +64,7 @@ test "gaps count while the other link is down too" {
 }
 
 test "frames that overran a card's queue aren't counted twice" {
-  var rig = settled_rig()
+  var rig = Rig.settled()
   dropped = each(7, 8)
   rig.fall_behind(16 + dropped)
   rig.catch_up()
@@ -79,7 +73,7 @@ test "frames that overran a card's queue aren't counted twice" {
 }
 
 test "a late call isn't held against a link under test, even if the other brings nothing either" {
-  var rig = settled_rig(strict)
+  var rig = Rig.settled(strict)
   rig.request_test(:b)
   rig.run(each(0..8))
   rig.simulator.route(:a).cable = each(:cut, :mute)
@@ -90,7 +84,7 @@ test "a late call isn't held against a link under test, even if the other brings
 }
 
 test "a long outage adds no error, wherever it starts and ends among late calls" {
-  var rig = settled_rig(strict)
+  var rig = Rig.settled(strict)
   cable = each(Cable.cut, :mute)
   is_on_both = each(false, true)
   start = each(0..16)
@@ -108,7 +102,7 @@ test "a long outage adds no error, wherever it starts and ends among late calls"
 }
 
 test "a jump forward doesn't turn the ticks that a loopback hid into errors" {
-  var rig = settled_rig(strict)
+  var rig = Rig.settled(strict)
   rig.request_test(:b)
   rig.simulator.route(:a).cable = :cut
 
@@ -124,7 +118,7 @@ test "a jump forward doesn't turn the ticks that a loopback hid into errors" {
 }
 
 test "the ticks that a loopback hid raise no alarm, whenever they're made up or a jump comes" {
-  var rig = settled_rig(strict)
+  var rig = Rig.settled(strict)
   rig.request_test(:b)
   rig.simulator.route(:a).cable = :cut
   rig.fall_behind(16)

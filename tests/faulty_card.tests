@@ -1,13 +1,11 @@
 // A card has failed its test, and the other link has a fault of its own.
 
-import ../journal { Event }
 import ../simulator { Route }
 import ./rig { Listener, Rig }
 
 // B has the calls although it failed its test, because A was cut.
 fn calls_on_faulty_b() -> Rig {
-  var rig = Rig(8, 48)
-  rig.run(600)
+  var rig = Rig.settled()
   rig.simulator.route(:b).stuck_bits = 4
   rig.request_test(:b)
   rig.run(200)
@@ -27,19 +25,13 @@ fn paused_in(edit rig: Rig, frames: Int) -> Int {
   paused
 }
 
-fn realignments(rig: Rig) -> List<Event> {
-  rig.logbook.entries.map(entry => entry.event).filter(event => event is :realigned(_, _))
-}
-
 test "the calls leave a faulty card for a link that comes back out of range" {
   var rig = calls_on_faulty_b()
   rig.simulator.route(:a) = Route { delay: 108 }
   expect paused_in(edit rig, 200) == 66
-  expect realignments(rig) == [:realigned(:a, -34)]
+  expect rig.realignments() == [(:a, -34)]
   expect rig.switches() == [(:a, :alarm(:failed_test))]
-  rig.listener = Listener {}
-  rig.run(80_000)
-  expect rig.listener.is_flawless() and rig.listener.heard == 80_000
+  expect rig.has_clear_audio(80_000)
 }
 
 test "the calls leave a faulty card for a link that's too noisy to be aligned" {
@@ -49,14 +41,14 @@ test "the calls leave a faulty card for a link that's too noisy to be aligned" {
   expect rig.driver.active is :a
   rig.listener = Listener { last: rig.listener.last }
   rig.run(80_000)
-  expect rig.listener.silent == 1600 and rig.listener.garbled == 0 and realignments(rig) == []
+  expect rig.listener.silent == 1600 and rig.listener.garbled == 0 and rig.realignments() == []
 }
 
 test "the calls stay on a faulty card while the other link is cut, mute or very noisy" {
   var rig = calls_on_faulty_b()
   rig.simulator.route(:a) = Route { delay: 108, cable: each(:cut, :mute, :noisy(1)) }
   expect paused_in(edit rig, 10_000) == 0
-  expect realignments(rig) == [] and rig.switches() == []
+  expect rig.realignments() == [] and rig.switches() == []
 }
 
 test "the calls leave a faulty card for a link that's locked out, in range or not" {
@@ -66,9 +58,7 @@ test "the calls leave a faulty card for a link that's locked out, in range or no
   rig.simulator.route(:a) = Route { delay }
   expect paused_in(edit rig, 200) == pause
   expect rig.switches() == [(:a, :alarm(:failed_test))] and rig.driver.is_locked_out(:a)
-  rig.listener = Listener {}
-  rig.run(1000)
-  expect rig.listener.is_flawless() and rig.listener.heard == 1000
+  expect rig.has_clear_audio(1000)
 }
 
 // A bit stuck in B's card 1,000 frames ago, and B has failed a test for it.

@@ -30,7 +30,7 @@ test "a link that keeps going mute is given up for a clean one that's out of ran
   var rig = with_b_out_of_range(100)
   (gap, period) = each((64, 128), (40, 200))
   keep_muting(edit rig, :a, gap, period, 80_000)
-  expect rig.listener.silent <= 100 and rig.realignments() == [:b] and rig.driver.active is :b
+  expect rig.listener.silent <= 100 and rig.realignments() is [(:b, _)] and rig.driver.active is :b
 }
 
 test "a very noisy link isn't given up for one that keeps going mute, until it's cut" {
@@ -42,7 +42,7 @@ test "a very noisy link isn't given up for one that keeps going mute, until it's
 
   rig.simulator.route(:a).cable = :cut
   keep_muting(edit rig, :b, gap, period, 1000)
-  expect rig.realignments() == [:b] and rig.driver.active is :b
+  expect rig.realignments() is [(:b, _)] and rig.driver.active is :b
 }
 
 test "two links that keep going mute don't take turns" {
@@ -121,7 +121,7 @@ test "a link that has stopped is given up for one that isn't clean" {
   rig.blink(:b)
   rig.simulator.route(:a).cable = :mute
   rig.run(200)
-  expect rig.realignments() == [:b] and rig.driver.active is :b
+  expect rig.realignments() is [(:b, _)] and rig.driver.active is :b
 }
 
 test "with the largest max_skew, a link keeps the calls if its alarm clears before each gap is due" {
@@ -133,6 +133,8 @@ test "with the largest max_skew, a link keeps the calls if its alarm clears befo
   if gap == 48 {
     expect rig.listener.silent == 1920 and rig.realignments() == [] and rig.switches() == []
   } else {
-    expect rig.listener.silent == 129 and rig.realignments() == [:b] and rig.driver.active is :b
+    expect rig.listener.silent == 129
+      and rig.realignments() is [(:b, _)]
+      and rig.driver.active is :b
   }
 }

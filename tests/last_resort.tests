@@ -12,7 +12,7 @@ test "the driver realigns to a locked-out link that's out of range, if the other
   rig.run(1000)
   rig.simulator.route(:a).cable = :cut
   rig.run(80_000)
-  expect rig.listener.silent == 66 and rig.realignments() == [:b]
+  expect rig.listener.silent == 66 and rig.realignments() is [(:b, _)]
   expect rig.driver.active is :b and rig.driver.is_locked_out(:b)
 }
 

@@ -3,7 +3,7 @@
 import random
 import ../hardware { Link }
 import ../simulator { Cable, Simulator }
-import ./rig { Listener, Rig }
+import ./rig { Rig }
 
 test "a damaged frame after a late call raises no alarm" {
   var rig = Rig(10, 50)
@@ -57,9 +57,7 @@ test "the audio comes back after a jump that's just too far back, even if every 
   var rig = Rig(10, 10)
   rig.simulator.next_number -%= each(u16(66), 75, 80)
   rig.run_in_bursts(400, 16)
-  rig.listener = Listener {}
-  rig.run_in_bursts(400, 16)
-  expect rig.listener.silent == 0 and rig.listener.is_flawless()
+  expect rig.has_clear_audio(400, burst: 16)
 }
 
 // Makes 16 calls late, with a link that went mute some ticks before the first of them.

@@ -2,7 +2,7 @@
 
 import trunks { Settings }
 import ../simulator { Route }
-import ./rig { Listener, Rig, quick }
+import ./rig { Rig, quick }
 
 fn with_b_locked_out() -> Rig {
   var rig = Rig.settled(quick)
@@ -62,20 +62,16 @@ test "a faulty card that's locked out only has the calls until the driver realig
   var rig = with_faulty_b_locked_out()
   rig.simulator.route(:a) = Route { delay: 200 }
   rig.run(500)
-  expect rig.realignments() == [:a]
+  expect rig.realignments() is [(:a, _)]
   expect rig.switches() == [(:b, :alarm(:out_of_range)), (:a, :alarm(:failed_test))]
-  rig.listener = Listener {}
-  rig.run(1000)
-  expect rig.switches() == [] and rig.listener.is_flawless() and rig.listener.heard == 1000
+  expect rig.has_clear_audio(1000) and rig.switches() == []
 }
 
 test "the calls stay off a locked-out link when the far end restarts its numbering" {
   var rig = with_b_locked_out()
   rig.simulator.next_number +%= 5000
   rig.run(500)
-  rig.listener = Listener {}
-  rig.run(1500)
-  expect rig.switches() == [] and rig.listener.is_flawless() and rig.listener.heard == 1500
+  expect rig.has_clear_audio(1500) and rig.switches() == []
 }
 
 test "a locked-out link stands in for one damaged frame, and gives the calls straight back" {
@@ -199,8 +195,9 @@ test "a jump in the numbers leaves the calls on a locked-out link until it fails
 
   rig.simulator.route(:b).cable = :cut
   rig.run(1000)
-  expect rig.logbook.entries.any(entry => entry.event == :realigned(:a, 266))
-  expect rig.realignments() == [:a] and rig.driver.active is :a and rig.listener.silent == 200 + 66
+  expect rig.realignments() == [(:a, 266)]
+    and rig.driver.active is :a
+    and rig.listener.silent == 200 + 66
 }
 
 test "a locked-out link keeps the calls for 74 frames if the other's routine test is due" {

@@ -4,12 +4,6 @@ import random
 import ../hardware { Link }
 import ./rig { Rig }
 
-fn settled_rig() -> Rig {
-  var rig = Rig(8, 48)
-  rig.run(600)
-  rig
-}
-
 fn lines(rig: Rig) -> List<Text> { rig.logbook.entries.map(entry => "{entry}") }
 
 // The journal's lines about jumps, without their times.
@@ -18,7 +12,7 @@ fn jumps(rig: Rig) -> List<Text> {
 }
 
 test "a jump back is recorded once for each link, as it reaches that link" {
-  var rig = settled_rig()
+  var rig = Rig.settled()
   rig.simulator.next_number -%= 10
   rig.run(9000)
   expect lines(rig)
@@ -27,7 +21,7 @@ test "a jump back is recorded once for each link, as it reaches that link" {
 }
 
 test "a jump forward is reported as lost frames, and isn't recorded" {
-  var rig = settled_rig(), lost = 0
+  var rig = Rig.settled(), lost = 0
   rig.simulator.next_number +%= 10
   for _ in 0..9000 {
     if rig.step() is :lost(_) { lost += 1 }
@@ -37,7 +31,7 @@ test "a jump forward is reported as lost frames, and isn't recorded" {
 }
 
 fn jumps_after_reroute(longer_by: Int, gap: Int) -> List<Text> {
-  var rig = settled_rig()
+  var rig = Rig.settled()
   rig.simulator.route(:b).delay += longer_by
   rig.simulator.route(:b).cable = :mute
   rig.run(gap)
@@ -56,7 +50,7 @@ test jumps_after_reroute {
 }
 
 test "one stray number isn't a jump" {
-  var rig = settled_rig()
+  var rig = Rig.settled()
   rig.simulator.route(:b).delay += each(-10, -1, 1, 10)
   rig.run(1)
   rig.simulator.route(:b).delay = 48

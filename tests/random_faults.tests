@@ -6,7 +6,7 @@ import trunks { Driver, ErrorLimits, Positive, Settings }
 import ../hardware { FrameNumber, Link }
 import ../simulator { Cable, Route, Simulator }
 import ./audit { Audit }
-import ./rig { Listener, Rig, quick, voice }
+import ./rig { Rig, quick, voice }
 import ./ticker { CardUse }
 
 const cables: [Cable; 8] = [:sound, :sound, :sound, :cut, :mute, :noisy(0), :noisy(4), :noisy(60)]
@@ -246,12 +246,10 @@ test "the rules hold whatever fails, and the audio returns after the repairs" (s
   rig.simulator.is_selector_stuck = false
   for link in Link.all { rig.simulator.route(link) = Route { delay: 127 } }
   rig.run(1500)
-  rig.listener = Listener {}
 
   // This saves waiting a second for a card that failed its test to be tried again.
   rig.request_test(rig.driver.standby()) catch _ {}
-  rig.run(1200)
-  expect rig.listener.is_flawless() and rig.listener.heard == 1200
+  expect rig.has_clear_audio(1200)
   expect Link.all.all(link => rig.driver.health(link) is :healthy)
 }
 

@@ -1,16 +1,5 @@
 import ../hardware { Link }
-import ./rig { Listener, Rig, quick }
-
-fn realignments(edit rig: Rig) -> List<(Link, Int)> {
-  rig.events()
-    .filter_map(event => if event is :realigned(link, slip) { (link, slip) } else { none })
-}
-
-fn is_playing_again(edit rig: Rig) -> Bool {
-  rig.listener = Listener {}
-  rig.run(1000)
-  rig.listener.is_flawless() and rig.listener.heard == 1000
-}
+import ./rig { Rig, quick }
 
 test "the calls reach a standby that's out of range, and the slip is recorded" {
   (a, b) = each((10, 500), (500, 10))
@@ -18,16 +7,16 @@ test "the calls reach a standby that's out of range, and the slip is recorded" {
   rig.simulator.route(:a).cable = each(:cut, :mute)
   rig.run(200)
   slip = rig.listener.skipped - rig.listener.repeated
-  expect slip != 0 and realignments(edit rig) == [(:b, slip)]
-  expect rig.driver.active is :b and is_playing_again(edit rig)
+  expect slip != 0 and rig.realignments() == [(:b, slip)]
+  expect rig.driver.active is :b and rig.has_clear_audio(1000)
 }
 
 test "the audio comes back after the far end restarts its numbering" {
   var rig = Rig(10, 50, quick)
   rig.simulator.next_number +%= each(u16(300), 32_768, 65_000)
   rig.run(300)
-  expect realignments(edit rig).size == 1 and rig.listener.repeated == 0
-  expect is_playing_again(edit rig) and rig.driver.is_aligned()
+  expect rig.realignments().size == 1 and rig.listener.repeated == 0
+  expect rig.has_clear_audio(1000) and rig.driver.is_aligned()
 }
 
 test "links that both come back with the same delays need no realignment" {
@@ -36,8 +25,8 @@ test "links that both come back with the same delays need no realignment" {
   rig.run(each(300, 65_536))
   for link in Link.all { rig.simulator.route(link).cable = :sound }
   rig.run(200)
-  expect realignments(edit rig) == [] and rig.listener.repeated == 0
-  expect rig.listener.skipped == rig.listener.silent and is_playing_again(edit rig)
+  expect rig.realignments() == [] and rig.listener.repeated == 0
+  expect rig.listener.skipped == rig.listener.silent and rig.has_clear_audio(1000)
 }
 
 test "a link that's rerouted out of range is left without a slip" {
@@ -51,7 +40,7 @@ test "a working link isn't given up for a few missing frames" {
   var rig = Rig(10, 500)
   rig.simulator.route(:a).frames_to_damage = each(1, 7, 15)
   rig.run(200)
-  expect realignments(edit rig) == [] and rig.driver.active is :a
+  expect rig.realignments() == [] and rig.driver.active is :a
 }
 
 test "a working standby isn't given up for one missing frame, even if the selector once stuck" {
@@ -65,7 +54,7 @@ test "a working standby isn't given up for one missing frame, even if the select
   rig.simulator.route(:a).delay = 400
   rig.simulator.route(:b).frames_to_damage = 1
   rig.run(300)
-  expect realignments(edit rig) == [] and rig.driver.active is :b
+  expect rig.realignments() == [] and rig.driver.active is :b
   expect rig.listener.silent == 1 and rig.listener.repeated == 0
 }
 
@@ -73,7 +62,7 @@ test "a very noisy link is given up for a clean one that's out of range" {
   var rig = Rig(10, 500, quick)
   rig.simulator.route(:a).cable = :noisy(4)
   rig.run(1000)
-  expect realignments(edit rig).size == 1 and is_playing_again(edit rig)
+  expect rig.realignments().size == 1 and rig.has_clear_audio(1000)
 }
 
 test "two very noisy links that can't be aligned don't take turns" {
@@ -82,7 +71,7 @@ test "two very noisy links that can't be aligned don't take turns" {
   rig.run(1000)
   rig.simulator.route(:a).cable = :noisy(4)
   rig.run(3000)
-  expect realignments(edit rig) == []
+  expect rig.realignments() == []
 }
 
 test "a very noisy link isn't given up for one whose card failed its test" {
@@ -92,7 +81,7 @@ test "a very noisy link isn't given up for one whose card failed its test" {
   rig.run(100)
   rig.simulator.route(:a).cable = :noisy(4)
   rig.run(1000)
-  expect rig.driver.health(:a) is :failed and realignments(edit rig) == []
+  expect rig.driver.health(:a) is :failed and rig.realignments() == []
 }
 
 test "the driver goes back to the link that a stuck selector is on" {
@@ -100,15 +89,15 @@ test "the driver goes back to the link that a stuck selector is on" {
   rig.simulator.is_selector_stuck = true
   rig.blink(:a)
   rig.run(200)
-  expect realignments(edit rig).map(((link, _)) => link) == [:b, :a]
-  expect is_playing_again(edit rig)
+  expect rig.realignments() is [(:b, _), (:a, _)]
+  expect rig.has_clear_audio(1000)
 }
 
 test "the audio comes back after the driver has missed many ticks" {
   var rig = Rig(10, 50, quick)
   for _ in 0..each(17, 150, 1000) { rig.send() }
   rig.run(600)
-  expect is_playing_again(edit rig)
+  expect rig.has_clear_audio(1000)
 }
 
 test "a very noisy link is given up for a clean one, even if the selector stuck long ago" {
@@ -121,7 +110,7 @@ test "a very noisy link is given up for a clean one, even if the selector stuck 
   rig.simulator.route(:b).delay = 500
   rig.simulator.route(:a).cable = :noisy(4)
   rig.run(1000)
-  expect realignments(edit rig).size == 1 and is_playing_again(edit rig)
+  expect rig.realignments().size == 1 and rig.has_clear_audio(1000)
 }
 
 test "a stuck selector is tried once a second for a clean link that's out of range" {
@@ -130,13 +119,14 @@ test "a stuck selector is tried once a second for a clean link that's out of ran
   rig.simulator.route(:a).cable = :noisy(4)
   for _ in 0..2 {
     rig.run(8000)
-    expect realignments(edit rig).map(((link, _)) => link) == [:b, :a]
+    expect rig.realignments() is [(:b, _), (:a, _)]
+    _ = rig.events()
   }
 
   expect rig.listener.repeated == 0
   rig.simulator.is_selector_stuck = false
   rig.run(8000)
-  expect rig.driver.active is :b and is_playing_again(edit rig)
+  expect rig.driver.active is :b and rig.has_clear_audio(1000)
 }
 
 test "two very noisy links don't change places because the selector once stuck" {
@@ -151,5 +141,5 @@ test "two very noisy links don't change places because the selector once stuck" 
 
   rig.simulator.route(rig.driver.active).delay = 400
   rig.run(300)
-  expect realignments(edit rig) == []
+  expect rig.realignments() == []
 }

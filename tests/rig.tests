@@ -93,11 +93,12 @@ pub fn Rig.new(delay_a: Delay, delay_b: Delay, settings: Settings = Settings {})
   rig
 }
 
-// Runs a driver for 1,000 frames with the calls on A, the faster link, and empties its journal.
+// Runs a driver for 1,000 frames with the calls on A, the faster link. Its journal must only
+// have B's routine tests by then, and is emptied.
 pub fn Rig.settled(settings: Settings = Settings {}) -> Rig {
   var rig = Rig(8, 48, settings)
   rig.run(600)
-  rig.logbook = Logbook {}
+  expect rig.events().all(event => event is :test_started(:b) | :test_passed(:b))
   rig
 }
 
@@ -164,12 +165,25 @@ pub fn Rig.catch_up(edit self) {
   while @calls_owed > 0 { _ = @service() }
 }
 
-// Runs like a caller that only wakes once in so many ticks, and then makes all their calls.
+// Runs like a caller that only wakes once in so many ticks, and then makes those ticks' calls.
 pub fn Rig.run_in_bursts(edit self, frames: Int, burst: Int) {
   for _ in 0..frames.ceil_div(burst) {
     @fall_behind(burst)
-    @catch_up()
+    for _ in 0..burst { _ = @service() }
   }
+}
+
+// Runs with a new listener, and says whether every call played a clear frame, each following the
+// last. With `is_seamless`, the first also has to follow what the old listener heard.
+pub fn Rig.has_clear_audio(
+  edit self,
+  frames: Int,
+  burst: Int = 1,
+  is_seamless: Bool = false,
+) -> Bool {
+  @listener = Listener { last: if is_seamless { @listener.last } else { none } }
+  @run_in_bursts(frames, burst)
+  @listener.is_flawless() and @listener.heard == frames.round_up(burst)
 }
 
 pub fn Rig.request_switch(edit self, to: Link) {
@@ -218,9 +232,13 @@ pub fn Rig.switches(edit self) -> List<(Link, Cause)> {
     .filter_map(event => if event is :switched(switch) { (switch.to, switch.cause) } else { none })
 }
 
-// The links that the driver has realigned to. Unlike `events`, it leaves the journal as it is.
-pub fn Rig.realignments(self) -> List<Link> {
-  @logbook.entries.filter_map(entry => if entry.event is :realigned(link, _) { link } else { none })
+// The link and the slip of each realignment. Unlike `events`, it leaves the journal as it is.
+pub fn Rig.realignments(self) -> List<(Link, Int)> {
+  @logbook.entries.filter_map(entry => if entry.event is :realigned(link, slip) {
+    (link, slip)
+  } else {
+    none
+  })
 }
 
 // Has a link's route change the next frames to arrive.

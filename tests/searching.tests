@@ -37,19 +37,13 @@ fn run_until_mismatch(edit rig: Rig) {
   }
 }
 
-fn stays_clear(edit rig: Rig, frames: Int) -> Bool {
-  rig.listener = Listener { last: rig.listener.last }
-  rig.run(frames)
-  rig.listener.is_flawless() and rig.listener.heard == frames
-}
-
 test "a bit that sticks in the active card is found, and the calls leave it" {
   var rig = Rig.settled()
   rig.simulator.route(:a).stuck_bits = 4
   rig.run(150)
   expect rig.story() == b_passes + a_is_caught and not rig.driver.has_mismatch()
   expect rig.listener.is_unbroken() and rig.listener.garbled < 50
-  expect stays_clear(edit rig, 80_000)
+  expect rig.has_clear_audio(80_000, is_seamless: true)
 }
 
 test "a bit that sticks in the standby's card is found without a switch" {
@@ -176,12 +170,15 @@ test "if the standby's route is at fault, the calls go back, and the mismatch st
   rig.simulator.route(:b).altered_bits = 4
   rig.run(200)
   expect rig.story() == whole_search and rig.listener.is_unbroken() and rig.listener.garbled < 100
-  expect stays_clear(edit rig, 80_000) and rig.events() == [] and rig.driver.has_mismatch()
+  expect rig.has_clear_audio(80_000, is_seamless: true)
+    and rig.events() == []
+    and rig.driver.has_mismatch()
   expect Link.all.all(link => rig.driver.health(link) is :healthy)
 
   rig.simulator.route(:b).altered_bits = 0
-  expect stays_clear(edit rig, 8000) and rig.events() == []
-  expect stays_clear(edit rig, 100) and rig.story() == ["the links' audio agrees again"]
+  expect rig.has_clear_audio(8000, is_seamless: true) and rig.events() == []
+  expect rig.has_clear_audio(100, is_seamless: true)
+    and rig.story() == ["the links' audio agrees again"]
 }
 
 test "differences that are half a second apart add up, and are searched" {
@@ -201,7 +198,7 @@ test "if the active route is at fault, the calls go back to it, and an operator 
   rig.run(1000)
   rig.request_switch(:b)
   rig.run(1)
-  expect rig.listener.is_unbroken() and stays_clear(edit rig, 80_000)
+  expect rig.listener.is_unbroken() and rig.has_clear_audio(80_000, is_seamless: true)
   expect rig.story() == ["switched from A to B: an operator asked"] and rig.driver.has_mismatch()
 }
 

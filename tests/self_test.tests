@@ -139,15 +139,14 @@ test "a new driver ends a loopback that the last one left" {
 }
 
 test "routine tests at the shortest interval raise no alarm, and let the links align in between" {
-  var rig = Rig(8, 48, Settings { test_interval: 1 })
-  rig.run(600)
+  var rig = Rig.settled(Settings { test_interval: 1 })
   var has_aligned = false, tests = 0
   for _ in 0..8000 {
     rig.run(1)
     if rig.driver.is_aligned() { has_aligned = true }
     for entry in replace(edit rig.logbook.entries, []) {
       expect entry.event is :test_started(:b) | :test_passed(:b)
-      if entry.at >= 1000 and entry.event is :test_started(_) {
+      if entry.event is :test_started(_) {
         expect replace(edit has_aligned, false)
         tests += 1
       }
@@ -173,8 +172,7 @@ fn answer_to_test(edit rig: Rig) -> Text {
 }
 
 test "a link isn't tested for 300 frames after its last test, however that ended" {
-  var rig = Rig(8, 48)
-  rig.run(600)
+  var rig = Rig.settled()
   ending = each(Event.test_passed(:b), :test_failed(:b), :test_abandoned(:b))
   if ending is :test_failed(_) { rig.simulator.route(:b).stuck_bits = 4 }
   if ending is :test_abandoned(_) { rig.simulator.route(:a).delay += 1 }

@@ -6,12 +6,8 @@ import ../hardware { Link }
 import ../simulator { Cable, Route }
 import ./rig { Listener, Rig, quick }
 
-// Whether the operators hear every frame for a while, which is longer than the memory lasts.
-fn has_clear_audio(edit rig: Rig, burst: Int) -> Bool {
-  rig.listener = Listener {}
-  rig.run_in_bursts(300, burst)
-  rig.listener.is_flawless() and rig.listener.heard >= 300
-}
+// Stored frames can't keep the audio clear for this many.
+const longer_than_memory = 300
 
 // Draws how much later frames start to arrive. It's often near the most that fits, either way.
 fn any_shift(edit rng: random.Rng, max_skew: Int) -> Int {
@@ -38,7 +34,7 @@ test "at any pace of calls, sound cables give clear audio, and so does a standby
   }
 
   rig.run_in_bursts(1000, burst)
-  expect has_clear_audio(edit rig, burst)
+  expect rig.has_clear_audio(longer_than_memory, burst)
   if rig.driver.health(rig.driver.standby()) is not :failed {
     // A cut may lose the frames that a test made the standby miss, until those have been played.
     if rig.logbook.entries.last() is some(entry) and entry.event is :test_passed(_) {
@@ -46,7 +42,7 @@ test "at any pace of calls, sound cables give clear audio, and so does a standby
     }
 
     rig.simulator.route(rig.driver.active).cable = :cut
-    expect has_clear_audio(edit rig, burst)
+    expect rig.has_clear_audio(longer_than_memory, burst)
   }
 }
 
@@ -88,7 +84,7 @@ test "once the selector works, the calls find the one sound link within about a 
   outlast_errors(edit rig, sound, burst)
   deadline = rig.driver.now + hardware.frames_per_second + 1000
   rig.run_in_bursts(300, burst)
-  while not has_clear_audio(edit rig, burst) { expect rig.driver.now < deadline }
+  while not rig.has_clear_audio(longer_than_memory, burst) { expect rig.driver.now < deadline }
   expect rig.driver.active == sound
 }
 
@@ -114,7 +110,7 @@ test "whatever state a locked-out link is in, the audio is clear if the other is
   outlast_errors(edit rig, :a, burst)
   deadline = rig.driver.now + hardware.frames_per_second + 1000
   rig.run_in_bursts(300, burst)
-  while not has_clear_audio(edit rig, burst) { expect rig.driver.now < deadline }
+  while not rig.has_clear_audio(longer_than_memory, burst) { expect rig.driver.now < deadline }
 }
 
 // Runs for this long, and expects that no second has more than two realignments.
