@@ -44,9 +44,7 @@ test "a few errors degrade a link, and many fail it" {
 test "a flickering signal raises one alarm" {
   var rig = Rig(10, 50)
   for _ in 0..20 {
-    rig.simulator.route(:b).cable = :cut
-    rig.run(1)
-    rig.simulator.route(:b).cable = :sound
+    rig.interrupt(:b, :cut, 1)
     rig.run(79)
   }
 
@@ -58,9 +56,7 @@ test "a flickering signal raises one alarm" {
 test "a repaired link is trusted after the whole wait, which a new fault starts again" {
   var rig = Rig(10, 50, quick)
   for _ in 0..2 {
-    rig.simulator.route(:b).cable = :cut
-    rig.run(1)
-    rig.simulator.route(:b).cable = :sound
+    rig.interrupt(:b, :cut, 1)
     rig.run(79 + 999)
     expect rig.events() == [:alarm_raised(:b, :no_signal), :alarm_cleared(:b, :no_signal)]
     expect rig.driver.health(:b) is :waiting

@@ -5,17 +5,11 @@ import trunks { ErrorLimits, Settings }
 import ../hardware { Link }
 import ../journal { Alarm }
 import ../simulator { Cable }
-import ./rig { Rig }
+import ./rig { Dropouts, Rig }
 import ./ticker { CardUse }
 
 // Any error at all raises an alarm.
 const strict = Settings { error_limits: ErrorLimits { degraded: 1 } }
-
-fn interrupt(edit rig: Rig, link: Link, cable: Cable, ticks: Int) {
-  rig.simulator.route(link).cable = cable
-  rig.run(ticks)
-  rig.simulator.route(link).cable = :sound
-}
 
 fn alarms_on(rig: Rig, link: Link) -> List<Alarm> {
   rig.logbook.entries.filter_map(entry => {
@@ -26,7 +20,7 @@ fn alarms_on(rig: Rig, link: Link) -> List<Alarm> {
 test "a link that's mute for 12 ticks in every 16 is degraded, and then fails" {
   var rig = Rig.settled()
   for round in 1..=1200 / 16 {
-    interrupt(edit rig, :b, :mute, 12)
+    rig.interrupt(:b, :mute, 12)
     rig.run(4)
     if round == 2 { expect alarms_on(rig, :b) == [:errors] }
   }
@@ -38,7 +32,7 @@ test "a link that's mute for 12 ticks in every 16 is degraded, and then fails" {
 
 fn alarms_after(cable: Cable, ticks: Int) -> List<Alarm> {
   var rig = Rig.settled()
-  interrupt(edit rig, :b, cable, ticks)
+  rig.interrupt(:b, cable, ticks)
   rig.run(9000)
   alarms_on(rig, :b)
 }
@@ -58,7 +52,7 @@ test "gaps count while the other link is down too" {
   var rig = Rig.settled()
   rig.simulator.route(:b).cable = :cut
   ticks = each(7, 8)
-  interrupt(edit rig, :a, :mute, ticks)
+  rig.interrupt(:a, :mute, ticks)
   rig.run(2)
   expect rig.driver.has_alarm(:a, :errors) == (ticks == 8)
 }
@@ -300,11 +294,11 @@ test "a link that keeps dropping out raises an alarm, at any pace of calls" (see
   link = Link.all[rng.below(2)]
   gap = 1 + rng.below(32)
   period = gap + 1 + rng.below(40)
-  phase = rng.below(period)
+  dropouts = Dropouts { gap, period, phase: rng.below(period) }
   burst = [1, 16, 1 + rng.below(16)][rng.below(3)]
   other = rng.below(3)
   for tick in 0..20 * period + 32 {
-    cable = if (tick + phase) % period < gap { Cable.mute } else { :sound }
+    cable = dropouts.at(tick)
     rig.simulator.route(link).cable = cable
     rig.simulator.route(link.other()).cable = [cable, :sound, :cut][other]
     rig.send()

@@ -5,7 +5,7 @@ import trunks { Settings }
 import ../hardware { Link }
 import ../simulator { Cable }
 import ./audit { Audit }
-import ./rig { Listener, Rig, quick }
+import ./rig { Dropouts, Listener, Rig, quick }
 
 fn with_b_out_of_range(delay: Int) -> Rig {
   var rig = Rig.settled()
@@ -14,22 +14,10 @@ fn with_b_out_of_range(delay: Int) -> Rig {
   rig
 }
 
-fn set_mute(edit rig: Rig, link: Link, is_mute: Bool) {
-  rig.simulator.route(link).cable = if is_mute { :mute } else { :sound }
-}
-
-// Runs with a link that's mute for the first `gap` ticks of each period.
-fn keep_muting(edit rig: Rig, link: Link, gap: Int, period: Int, frames: Int) {
-  for tick in 0..frames {
-    set_mute(edit rig, link, tick % period < gap)
-    rig.run(1)
-  }
-}
-
 test "a link that keeps going mute is given up for a clean one that's out of range" {
   var rig = with_b_out_of_range(100)
   (gap, period) = each((64, 128), (40, 200))
-  keep_muting(edit rig, :a, gap, period, 80_000)
+  rig.run_with_dropouts(:a, Dropouts { gap, period }, 80_000)
   expect rig.listener.silent <= 100 and rig.realignments() is [(:b, _)] and rig.driver.active is :b
 }
 
@@ -37,37 +25,31 @@ test "a very noisy link isn't given up for one that keeps going mute, until it's
   var rig = with_b_out_of_range(300)
   (gap, period) = each((64, 128), (40, 200))
   rig.simulator.route(:a).cable = :noisy(8)
-  keep_muting(edit rig, :b, gap, period, 80_000)
+  rig.run_with_dropouts(:b, Dropouts { gap, period }, 80_000)
   expect rig.listener.silent < 9000 and rig.realignments() == [] and rig.switches() == []
 
   rig.simulator.route(:a).cable = :cut
-  keep_muting(edit rig, :b, gap, period, 1000)
+  rig.run_with_dropouts(:b, Dropouts { gap, period }, 1000)
   expect rig.realignments() is [(:b, _)] and rig.driver.active is :b
 }
 
 test "two links that keep going mute don't take turns" {
   var rig = with_b_out_of_range(300)
   for tick in 0..80_000 {
-    set_mute(edit rig, :a, tick % 400 < 40)
-    set_mute(edit rig, :b, 200 <= tick % 400 < 240)
+    rig.simulator.route(:a).cable = Dropouts { gap: 40, period: 400 }.at(tick)
+    rig.simulator.route(:b).cable = Dropouts { gap: 40, period: 400, phase: 200 }.at(tick)
     rig.run(1)
   }
 
   expect rig.realignments().size <= 1 and rig.listener.silent < 8200
 }
 
-// A cable that has a fault for `gap` ticks in each period, which is enough to fail its link.
-data Dropouts { fault: Cable, gap: Int, period: Int, phase: Int }
-
+// Draws dropouts that are enough to fail a link.
 fn any_dropouts(edit rng: random.Rng) -> Dropouts {
   gap = 1 + rng.below([20, 70, 150][rng.below(3)])
   period = gap + 2 + rng.below(4 * gap)
   fault = [Cable.mute, :mute, :noisy(0), :cut][rng.below(4)]
   Dropouts { fault, gap, period, phase: rng.below(period) }
-}
-
-fn Dropouts.at(self, tick: Int) -> Cable {
-  if (tick + @phase) % @period < @gap { @fault } else { :sound }
 }
 
 fn with_links_far_apart(edit rng: random.Rng) -> Rig {
@@ -104,15 +86,13 @@ test "whatever gaps both links keep having, the audit allows each realignment" (
 
 test "a link is clean a second after its last alarm, whatever the wait" {
   var rig = Rig(10, 320, Settings { ..quick, restore_wait: each(0, 100_000) })
-  rig.simulator.route(:b).cable = each(:mute, :cut)
-  rig.run(20)
-  rig.simulator.route(:b).cable = :sound
+  rig.interrupt(:b, each(:mute, :cut), 20)
   while rig.driver.has_alarm(:b, :no_frames) { rig.run(1) }
 
   // The last frame of A's gap is due just as that second ends, or one frame sooner.
   is_in_time = each(false, true)
   rig.run(8000 - 2 - 65 - 39 - if is_in_time { 0 } else { 1 })
-  keep_muting(edit rig, :a, 40, 1000, 1000)
+  rig.run_with_dropouts(:a, Dropouts { gap: 40, period: 1000 }, 1000)
   expect rig.realignments().size == if is_in_time { 1 } else { 0 }
 }
 
@@ -129,7 +109,7 @@ test "with the largest max_skew, a link keeps the calls if its alarm clears befo
   rig.simulator.route(:b).delay = 300
   rig.run(1000)
   gap = each(48, 49)
-  keep_muting(edit rig, :a, gap, 200, 8000)
+  rig.run_with_dropouts(:a, Dropouts { gap, period: 200 }, 8000)
   if gap == 48 {
     expect rig.listener.silent == 1920 and rig.realignments() == [] and rig.switches() == []
   } else {

@@ -98,9 +98,7 @@ fn with_tone_on_locked_out_b() -> Rig {
 test "after a brief cut, the calls leave a locked-out link at once, and the other's wait goes on" {
   set_time_limit(120s)
   var rig = with_tone_on_locked_out_b()
-  rig.simulator.route(:a).cable = :cut
-  rig.run(40)
-  rig.simulator.route(:a).cable = :sound
+  rig.interrupt(:a, :cut, 40)
   rig.run(90)
   cleared = rig.logbook.entries.last_where(entry => entry.event is :alarm_cleared(:a, _))?.at
   expect rig.switches() == [(:b, :alarm(:no_signal)), (:a, :locked_out)]

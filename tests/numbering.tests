@@ -33,9 +33,7 @@ test "a jump forward is reported as lost frames, and isn't recorded" {
 fn jumps_after_reroute(longer_by: Int, gap: Int) -> List<Text> {
   var rig = Rig.settled()
   rig.simulator.route(:b).delay += longer_by
-  rig.simulator.route(:b).cable = :mute
-  rig.run(gap)
-  rig.simulator.route(:b).cable = :sound
+  rig.interrupt(:b, :mute, gap)
   rig.run(500)
   jumps(rig)
 }

@@ -3,7 +3,7 @@
 import trunks { Driver, ErrorLimits, Played, Refusal, Settings }
 import ../hardware { Cards, Link, Samples, Selector }
 import ../journal { Cause, Event, Journal, Logbook }
-import ../simulator { Delay, Simulator }
+import ../simulator { Cable, Delay, Simulator }
 import ./ticker { CardUse, Ticker }
 
 // Short times, so that a test can sit through them.
@@ -248,10 +248,30 @@ pub fn Rig.alter(edit self, link: Link, frames: Int) {
   @simulator.route(link).altered_bits = 0
 }
 
-// Takes a link's signal away for one frame, and runs until its alarms have cleared.
-pub fn Rig.blink(edit self, link: Link) {
-  @simulator.route(link).cable = :cut
-  @run(1)
+// Runs with a fault on a link's cable for this many ticks, and then mends it.
+pub fn Rig.interrupt(edit self, link: Link, fault: Cable, ticks: Int) {
+  @simulator.route(link).cable = fault
+  @run(ticks)
   @simulator.route(link).cable = :sound
+}
+
+// Cuts a link for one tick, and runs until its alarms have cleared.
+pub fn Rig.blink(edit self, link: Link) {
+  @interrupt(link, :cut, 1)
   @run(300)
+}
+
+// A cable that has a fault for the first `gap` ticks of each period, and is `phase` ticks into one.
+pub data Dropouts { fault: Cable = :mute, gap: Int, period: Int, phase: Int = 0 }
+
+pub fn Dropouts.at(self, tick: Int) -> Cable {
+  if (tick + @phase) % @period < @gap { @fault } else { :sound }
+}
+
+// Runs with dropouts on a link's cable, and leaves it as the last tick had it.
+pub fn Rig.run_with_dropouts(edit self, link: Link, dropouts: Dropouts, frames: Int) {
+  for tick in 0..frames {
+    @simulator.route(link).cable = dropouts.at(tick)
+    @run(1)
+  }
 }

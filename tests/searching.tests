@@ -63,9 +63,7 @@ test "a bit that sticks in the standby's card is found without a switch" {
 
 test "the search waits for a repaired standby to be trusted" {
   var rig = Rig.settled(Settings { restore_wait: 8000 })
-  rig.simulator.route(:b).cable = :cut
-  rig.run(100)
-  rig.simulator.route(:b).cable = :sound
+  rig.interrupt(:b, :cut, 100)
   rig.run(1000)
   _ = rig.events()
   rig.simulator.route(:a).stuck_bits = 4
@@ -148,9 +146,7 @@ test "an alarm on the active link is the cause of a switch, and the search carri
   rig.simulator.route(:a).stuck_bits = 4
   run_until_mismatch(edit rig)
   rig.run(10)
-  rig.simulator.route(:a).cable = :cut
-  rig.run(1)
-  rig.simulator.route(:a).cable = :sound
+  rig.interrupt(:a, :cut, 1)
   rig.run(100)
   expect rig.driver.has_alarm(:a, :failed_test) and rig.switches() == [(:b, :alarm(:no_signal))]
 }

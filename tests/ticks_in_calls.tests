@@ -2,20 +2,21 @@
 
 import trunks { ErrorLimits, Settings }
 import ../hardware { Link }
-import ./rig { Rig }
+import ../simulator { Cable }
+import ./rig { Dropouts, Rig }
 import ./ticker { CardUse }
 
 const first_read_of_b = CardUse { link: :b, earlier: 0 }
 
 // Runs for 80,000 frames. In one call in 8 the next tick falls at this point, and its call is made
-// straight afterwards. `is_mute` says which ticks bring B nothing.
-fn run_overtaken(edit rig: Rig, point: CardUse, is_mute: fn(Int) -> Bool) {
+// straight afterwards. `cable_at` gives the state of B's cable in each tick.
+fn run_overtaken(edit rig: Rig, point: CardUse, cable_at: fn(Int) -> Cable) {
   start = rig.sent
   while rig.sent < start + 80_000 {
     tick = rig.sent - start
-    rig.simulator.route(:b).cable = if is_mute(tick) { :mute } else { :sound }
+    rig.simulator.route(:b).cable = cable_at(tick)
     rig.send()
-    rig.simulator.route(:b).cable = if is_mute(tick + 1) { :mute } else { :sound }
+    rig.simulator.route(:b).cable = cable_at(tick + 1)
     _ = rig.service(if tick % 8 == 0 { [point] } else { [] })
     rig.catch_up()
   }
@@ -27,7 +28,8 @@ const most_uses = 5
 test "a tick just before any use of either card raises no alarm and loses no frame" {
   set_time_limit(120s)
   var rig = Rig.settled()
-  run_overtaken(edit rig, CardUse { link: each(Link.all), earlier: each(0..most_uses) }, _ => false)
+  point = CardUse { link: each(Link.all), earlier: each(0..most_uses) }
+  run_overtaken(edit rig, point, _ => :sound)
   expect rig.events() == [] and rig.listener.is_flawless()
   expect rig.request_switch(:b) succeeds
 }
@@ -36,14 +38,15 @@ test "the standby still covers damaged frames, if ticks fall during calls" {
   set_time_limit(120s)
   var rig = Rig.settled()
   rig.simulator.route(:a).cable = :noisy(1999)
-  run_overtaken(edit rig, CardUse { link: each(Link.all), earlier: each(0..most_uses) }, _ => false)
+  point = CardUse { link: each(Link.all), earlier: each(0..most_uses) }
+  run_overtaken(edit rig, point, _ => :sound)
   expect rig.listener.silent == 0 and rig.listener.is_flawless()
 }
 
 test "real gaps are still counted, if ticks fall during calls" {
   var rig = Rig.settled()
-  phase = each(0, 1, 2)
-  run_overtaken(edit rig, first_read_of_b, tick => tick % 100 == phase)
+  dropouts = Dropouts { gap: 1, period: 100, phase: each(0, 99, 98) }  // In tick 0, 1 or 2.
+  run_overtaken(edit rig, first_read_of_b, tick => dropouts.at(tick))
   expect rig.events() == [:alarm_raised(:b, :errors)] and rig.listener.is_flawless()
 }
 
