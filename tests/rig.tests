@@ -2,7 +2,7 @@
 
 import trunks { Driver, ErrorLimits, Played, Refusal, Settings }
 import ../hardware { Cards, Link, Samples, Selector }
-import ../journal { Cause, Event, Journal, Logbook }
+import ../journal { Alarm, Cause, Event, Journal, Logbook }
 import ../simulator { Cable, Delay, Simulator }
 import ./ticker { CardUse, Ticker }
 
@@ -11,6 +11,9 @@ pub const quick = Settings {
   restore_wait: 1000,
   error_limits: ErrorLimits { window: 500, degraded: 4, severe: 50 },
 }
+
+// Any error at all raises an alarm.
+pub const strict = Settings { error_limits: ErrorLimits { degraded: 1 } }
 
 // The far end's nth frame, which is unlike any other frame and unlike silence.
 pub fn voice(n: Int) -> Samples {
@@ -238,6 +241,13 @@ pub fn Rig.realignments(self) -> List<(Link, Int)> {
     (link, slip)
   } else {
     none
+  })
+}
+
+// The alarms that have been raised on a link. It leaves the journal as it is too.
+pub fn Rig.alarms_on(self, link: Link) -> List<Alarm> {
+  @logbook.entries.filter_map(entry => {
+    if entry.event is :alarm_raised(on, alarm) and on == link { alarm } else { none }
   })
 }
 
