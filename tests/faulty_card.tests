@@ -77,8 +77,8 @@ test "a mended standby isn't tested again while the active link keeps lacking fr
   rig.run(24_000)
   expect rig.events() == [:alarm_raised(:a, :errors)]
   expect rig.driver.health(:b) is :failed and rig.listener.silent == 479
-  expect rig.request_test(:b) fails :standby_needed
-  expect rig.request_switch(:b) fails :link_failed
+  expect rig.answer_to_test(:b) == "the other link isn't fit to carry the calls alone"
+  expect rig.answer_to_switch(:b) == "the link has failed"
 }
 
 test "a faulty card takes the calls from a link with severe errors, and keeps them" {

@@ -4,11 +4,6 @@ import trunks { Settings }
 import ../hardware { Link }
 import ./rig { Rig }
 
-fn answer_to_switch(edit rig: Rig, to: Link) -> Text {
-  rig.request_switch(to) catch refusal { return "{refusal}" }
-  "granted"
-}
-
 fn locked_out_links(rig: Rig) -> List<Link> {
   Link.all.filter(link => rig.driver.is_locked_out(link))
 }
@@ -21,12 +16,12 @@ test "only the standby can be locked out, and it's refused the calls until it's 
   rig.release(:a)
   expect rig.story() == ["B is locked out"] and locked_out_links(rig) == [:b]
   rig.run(100)
-  expect answer_to_switch(edit rig, :b) == "the link is locked out"
+  expect rig.answer_to_switch(:b) == "the link is locked out"
 
   rig.release(:b)
   expect rig.story() == ["B is released"] and locked_out_links(rig) == []
   rig.run(100)
-  expect rig.driver.active is :a and answer_to_switch(edit rig, :b) == "granted"
+  expect rig.driver.active is :a and rig.answer_to_switch(:b) == "granted"
   rig.run(100)
   expect rig.listener.is_flawless()
 }
@@ -53,11 +48,11 @@ test "a locked-out link's alarms and wait go on, and a release doesn't shorten t
   rig.simulator.route(:b).cable = :sound
   rig.run(4000)
   rig.release(:b)
-  expect answer_to_switch(edit rig, :b) == "the link is still waiting after a repair"
+  expect rig.answer_to_switch(:b) == "the link is still waiting after a repair"
   rig.run(4000)
   expect not rig.events().has(:trusted(:b))
   rig.run(100)
-  expect rig.story() == ["B is trusted again"] and answer_to_switch(edit rig, :b) == "granted"
+  expect rig.story() == ["B is trusted again"] and rig.answer_to_switch(:b) == "granted"
   rig.run(100)
   expect rig.listener.is_flawless()
 }

@@ -191,7 +191,7 @@ test "a jump in the numbers leaves the calls on a locked-out link until it fails
   rig.run(8000)
   expect rig.listener.silent == 200 and rig.realignments() == []
   expect rig.switches() == [(:b, :alarm(:out_of_range))]
-  expect rig.request_switch(:a) fails :link_failed
+  expect rig.answer_to_switch(:a) == "the link has failed"
 
   rig.simulator.route(:b).cable = :cut
   rig.run(1000)

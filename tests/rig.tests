@@ -203,6 +203,17 @@ pub fn Rig.request_test(edit self, link: Link, ticks_at: [CardUse] = []) {
   if refusal is some(reason) { fail reason }
 }
 
+// These make a request, and return its answer as an operator reads it.
+pub fn Rig.answer_to_switch(edit self, to: Link) -> Text {
+  @request_switch(to) catch refusal { return "{refusal}" }
+  "granted"
+}
+
+pub fn Rig.answer_to_test(edit self, link: Link) -> Text {
+  @request_test(link) catch refusal { return "{refusal}" }
+  "granted"
+}
+
 pub fn Rig.lock_out(edit self, link: Link) {
   with Journal = edit @logbook { @driver.lock_out(link) }
 }

@@ -411,7 +411,7 @@ test "a failed test that doesn't explain a mismatch ends it, and leaves the call
   rig.run(4000)
   expect rig.story() == b_passes + a_is_caught and rig.listener.garbled == 3934
   expect rig.driver.active is :b and rig.driver.health(:b) is :healthy
-  expect not rig.driver.has_mismatch() and rig.request_switch(:a) fails :link_failed
+  expect not rig.driver.has_mismatch() and rig.answer_to_switch(:a) == "the link has failed"
 }
 
 // Runs without the rig's listener, who would take the far end's silence for lost frames. Returns

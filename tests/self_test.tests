@@ -166,11 +166,6 @@ test "a request for a test every 9 frames raises no alarm" {
   expect rig.events().all(event => event is :test_started(:b) | :test_passed(:b))
 }
 
-fn answer_to_test(edit rig: Rig) -> Text {
-  rig.request_test(:b) catch refusal { return "{refusal}" }
-  "granted"
-}
-
 test "a link isn't tested for 300 frames after its last test, however that ended" {
   var rig = Rig.settled()
   ending = each(Event.test_passed(:b), :test_failed(:b), :test_abandoned(:b))
@@ -182,7 +177,7 @@ test "a link isn't tested for 300 frames after its last test, however that ended
 
   frames_since = each(1, 100, 299, 300, 400)
   rig.run(frames_since - 1)
-  expect answer_to_test(edit rig) == match frames_since {
+  expect rig.answer_to_test(:b) == match frames_since {
     1 if ending is :test_abandoned(_) => "the other link isn't fit to carry the calls alone"
     1..=299 => "the link was tested too recently"
     else => "granted"
