@@ -26,7 +26,7 @@ These are the ones that neither SPEC.md nor README.md gives.
 - While a call is late and one link is missing frames, `skew()` may be off by up to 15. After calls that are never made up, the driver takes up to 15 more ticks to notice that neither link is delivering.
 
 **Alarms**
-- A link fails for no signal, 2 ms without frames in sequence, a delay that's out of range, a failed test or severe errors. It stops being aligned sooner, at the first tick that brings it no frame in sequence.
+- A link stops being aligned at the first tick that brings it no frame in sequence, before any alarm.
 - A gap's errors are added by the time the link's frames are in sequence again. Nothing is added for the wait for a new driver's first frames. If a call is 16 or more ticks late, the frames that the cards drop count as errors.
 - Errors are counted in fixed windows, so a burst that straddles two is split between them. An error alarm lasts until a whole window has had fewer than half the errors that raise it. Every alarm clears 10 ms after its fault has gone.
 - A new driver trusts both links until it sees a fault.
