@@ -2,8 +2,8 @@
 
 part of trunks
 
-// Raises or clears a link's alarms.
-fn Driver.supervise(edit self, link: Link, status: CardStatus) {
+// Raises or clears a link's alarms. It runs twice in every frame, and is quicker inline.
+inline fn Driver.supervise(edit self, link: Link, status: CardStatus) {
   claim status.has_signal or @health(link) is :failed
   claim reflects_faults(self, link)
   claim if @is_out_of_range(link) { @has_alarm(link, :out_of_range) }
